@@ -1,0 +1,50 @@
+// The RP Move Review Desk: an HTTP service where engineers propose, preview and approve changes to
+// the candidate rendezvous points. Any number of copies can share the database. NOTES.md lists the
+// rules that must always hold.
+
+import cores
+import settings
+import system
+import server/config
+import server/db { Db }
+import server/http
+import server/members
+import server/members_sql
+import server/session
+import server/session_sql
+import ./database { accounts }
+import ./engineers
+
+fn add_routes(edit router: http.Router<Text>) {
+  engineers.add_routes(edit router)
+  router.health("/healthz", () => true)
+}
+
+fn main() {
+  system.private_file_modes()
+  host = settings.host("HOST") else "127.0.0.1"
+  port = settings.port("PORT") else 8080
+  http_config = http.Config { max_body: 65_536, staff_role: engineers.admin_role }
+
+  // Check the settings first, since a migration can't be undone.
+  http_config.validate(host)
+
+  var opened = db.open_from_settings(db.all_serializable())
+  opened.migrate<database.Migrations>()
+  with Db = opened {
+    members.add_admin_from_env("ADMIN_NAME", "ADMIN_PASSWORD", accounts, engineers.admin_role)
+  }
+
+  cores.each(config.core_count(port), _ => {
+    with Db = opened, session.Sessions = session_sql.in_db() {
+      http.serve(
+        host,
+        port,
+        http_config,
+        request => members_sql.identify_caller(request, accounts),
+        http.json_errors,
+        add_routes,
+      )
+    }
+  })
+}
