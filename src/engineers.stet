@@ -1,17 +1,58 @@
-// Engineers' accounts and sessions.
-import server/http { Anyone, NoLimit, Request, Response }
+// Engineers' accounts and sessions. Only the admin adds accounts, because someone who could sign up
+// twice could approve their own proposal.
+import error
+import json { Json }
+import server/account { Password }
+import server/db
+import server/http { Anyone, NoLimit, Request, Response, SignedIn, Staff }
 import server/members
+import server/members_sql
 import server/verbs { Verbs }
 import ./database { accounts }
 
 pub const admin_role = 1
 
 pub fn add_routes(edit router: http.Router<Text>) {
-  // Hashing a password may have to wait its turn, so it gets a longer time limit.
-  router.with(members.slow, group => { group.write("POST /login", log_in) })
+  router.write("POST /logout", log_out)
+  router.write("POST /engineers/:name/disable", disable)
+
+  // Hashing a password may have to wait its turn, so these get a longer time limit.
+  router.with(members.slow, group => {
+    group.write("POST /login", log_in)
+    group.write("POST /password", change_password)
+    group.write("POST /engineers", add_engineer)
+  })
 }
 
 // server/members slows down anyone who guesses passwords.
 fn log_in(_: Anyone<NoLimit>, request: Request) -> Response {
   members.log_in_by_name(request, accounts)
+}
+
+fn log_out(caller: SignedIn<Text>, request: Request) -> Response {
+  members.log_out(request, caller, accounts)
+}
+
+data PasswordChange is Json { old_password: Password, new_password: Password }
+
+// Ends all of the caller's sessions, and replies with a new one.
+fn change_password(caller: SignedIn<Text>, request: Request, change: PasswordChange) -> Response {
+  PasswordChange { old_password, new_password } = change
+  members.new_password(request, caller, old_password, new_password, accounts, (_, member) => {
+    member.to_response()
+  })
+}
+
+data NewEngineer is Json { name: Text, password: Text }
+
+fn add_engineer(_: Staff<Text>, new: NewEngineer) -> Response {
+  hash = members.hash_password(new.password, accounts)
+  added = db.transaction(tx => members.add_account(edit tx, new.name, hash, accounts).to_member())
+  added.to_response(201)
+}
+
+// The account is kept, so that its proposals and approvals still have a name.
+fn disable(admin: Staff<Text>, name: Str) {
+  engineer = error.found(members_sql.by_name(name))
+  db.transaction(tx => members.disable(edit tx, engineer.id, members.as_staff(admin), accounts))
 }
