@@ -1,0 +1,13 @@
+// Builds values for the tests from the way that they're written.
+import ./ipv4 { Address, Group, Range }
+import ./selection { Candidate }
+
+pub fn address(text: Str) -> Address { Address.read(text) else panic("not an address") }
+
+pub fn group(text: Str) -> Group { Group.of(address(text).bits) else panic("not a group") }
+
+pub fn range(text: Str) -> Range { Range.read(text) else panic("not a range") }
+
+pub fn candidate(at: Str, priority: u8, ranges: [Str] = ["224.0.0.0/4"]) -> Candidate {
+  Candidate { address: address(at), priority, ranges: ranges.map(text => range(text)) }
+}

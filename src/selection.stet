@@ -1,0 +1,110 @@
+// Chooses a group's rendezvous point (RP) from the candidates.
+import ./ipv4 { Address, Group, Range }
+
+// A lower priority is preferred.
+pub data Candidate { address: Address, priority: u8, ranges: List<Range> }
+
+pub type MaskLength = Int where 0 <= it <= 32
+
+pub data CandidateSet { hash_mask_length: MaskLength = 30, candidates: List<Candidate> = [] }
+
+// ## The rule, in the words of the spec
+
+// Value(G, M, C) = (1103515245 * ((1103515245 * (G & M) + 12345) XOR C) + 12345) mod 2^31
+spec fn bootstrap_value(group: u32, mask_length: MaskLength, address: u32) -> Int {
+  mask = u32((1 << 32) - (1 << (32 - mask_length)))
+  inner = u32((1_103_515_245 * Int(group & mask) + 12_345) % (1 << 32))
+  (1_103_515_245 * Int(inner ^ address) + 12_345) % (1 << 32) % (1 << 31)
+}
+
+pub spec fn covers(candidate: Candidate, group: Group) -> Bool {
+  any range in candidate.ranges { range.first <= group <= range.last }
+}
+
+spec fn outranks(a: Candidate, b: Candidate, group: Group, mask_length: MaskLength) -> Bool {
+  hash_a = hash(group, mask_length, a.address)
+  hash_b = hash(group, mask_length, b.address)
+  if a.priority != b.priority { return a.priority < b.priority }
+  if hash_a != hash_b { return hash_a > hash_b }
+  a.address.bits > b.address.bits
+}
+
+spec fn is_best(set: CandidateSet, best: Candidate, group: Group) -> Bool {
+  covers(best, group) and every other in set.candidates {
+    if covers(other, group) and other.address != best.address {
+      outranks(best, other, group, set.hash_mask_length)
+    }
+  }
+}
+
+spec fn contends(set: CandidateSet, candidate: Candidate, group: Group) -> Bool {
+  covers(candidate, group) and every other in set.candidates {
+    if covers(other, group) { candidate.priority <= other.priority }
+  }
+}
+
+// ## The code
+
+// Returns the bits of a group that the hash ignores.
+fn ignored_bits(mask_length: MaskLength) -> u32 { u32((1 << (32 - mask_length)) - 1) }
+
+pub fn hash(group: Group, mask_length: MaskLength, address: Address) -> u32 {
+  claim result == bootstrap_value(group, mask_length, address.bits)
+
+  inner = 1_103_515_245 *% (group & ~ignored_bits(mask_length)) +% 12_345
+  (1_103_515_245 *% (inner ^ address.bits) +% 12_345) & 0x7fff_ffff
+}
+
+fn Candidate.serves(self, group: Group) -> Bool {
+  claim result == covers(self, group)
+
+  @ranges.any(range => range.has(group))
+}
+
+// Returns the addresses that cover the group at the lowest priority. The hash decides among them.
+pub fn CandidateSet.contenders(self, group: Group) -> List<Address> {
+  claim every address in result {
+    any candidate in @candidates {
+      candidate.address == address and contends(self, candidate, group)
+    }
+  }
+
+  claim every candidate in @candidates {
+    if contends(self, candidate, group) { result.has(candidate.address) }
+  }
+
+  claim result.is_empty() == every candidate in @candidates { not covers(candidate, group) }
+
+  covering = @candidates.filter(candidate => candidate.serves(group))
+  lowest = covering.map(candidate => candidate.priority).min() else return []
+  covering.filter(candidate => candidate.priority == lowest).map(candidate => candidate.address)
+}
+
+pub fn winner(contenders: [Address], group: Group, mask_length: MaskLength) -> Address? {
+  claim (result is none) == contenders.is_empty()
+  claim if result is some(rp) { contenders.has(rp) }
+  claim if result is some(rp) {
+    every other in contenders {
+      hash(group, mask_length, other) < hash(group, mask_length, rp)
+        or (hash(group, mask_length, other) == hash(group, mask_length, rp)
+          and other.bits <= rp.bits)
+    }
+  }
+
+  contenders.max_by(address => (hash(group, mask_length, address), address.bits))
+}
+
+// Returns the group's RP, or none if no candidate covers it.
+pub fn CandidateSet.select(self, group: Group) -> Address? {
+  claim (result is not none) == any candidate in @candidates { covers(candidate, group) }
+  claim if result is some(rp) {
+    any candidate in @candidates { candidate.address == rp and is_best(self, candidate, group) }
+  }
+
+  winner(@contenders(group), group, @hash_mask_length)
+}
+
+pub proof fn order_never_matters(a: CandidateSet, b: CandidateSet, group: Group) {
+  require a.hash_mask_length == b.hash_mask_length, is_permutation(a.candidates, b.candidates)
+  claim a.select(group) == b.select(group)
+}
