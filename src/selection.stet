@@ -108,3 +108,68 @@ pub proof fn order_never_matters(a: CandidateSet, b: CandidateSet, group: Group)
   require a.hash_mask_length == b.hash_mask_length, is_permutation(a.candidates, b.candidates)
   claim a.select(group) == b.select(group)
 }
+
+// ## How far a choice holds
+
+// Returns the last group that hashes as `group` does. With a mask of under 4 bits, that's past the
+// end of the multicast addresses.
+pub fn end_of_block(group: Group, mask_length: MaskLength) -> u32 {
+  claim result >= group
+  claim every other: Group, address: Address {
+    if group <= other <= result {
+      hash(other, mask_length, address) == hash(group, mask_length, address)
+    }
+  } by {
+    prove (other & ~ignored_bits(mask_length)) == (group & ~ignored_bits(mask_length)) by bits
+  }
+
+  group | ignored_bits(mask_length)
+}
+
+// Returns the last group before any candidate's range next begins or ends.
+pub fn CandidateSet.same_contenders_until(self, group: Group) -> Group {
+  claim result >= group
+  claim every other: Group {
+    if group <= other <= result { @contenders(other) == @contenders(group) }
+  } by {
+    prove every candidate in @candidates { covers(candidate, other) == covers(candidate, group) }
+    prove @candidates.filter(candidate => candidate.serves(other))
+      == @candidates.filter(candidate => candidate.serves(group))
+  }
+
+  var last: Group = ipv4.all_groups.last
+  for done, candidate in @candidates {
+    invariant last >= group
+    invariant every earlier in @candidates[..done] { has_no_edge(earlier.ranges, group, last) }
+
+    last = min(last, end_before_edge(candidate.ranges, group))
+  }
+
+  last
+}
+
+// Each range has all of the groups from `first` to `last`, or none of them.
+spec fn has_no_edge(ranges: [Range], first: Group, last: Group) -> Bool {
+  every range in ranges {
+    range.last < first or last < range.first or (range.first <= first and last <= range.last)
+  }
+}
+
+fn end_before_edge(ranges: [Range], group: Group) -> Group {
+  claim result >= group and has_no_edge(ranges, group, result)
+
+  var last: Group = ipv4.all_groups.last
+  for done, range in ranges {
+    invariant last >= group and has_no_edge(ranges[..done], group, last)
+
+    if group < range.first {
+      last = min(last, range.first - 1)
+    } else if group <= range.last {
+      last = min(last, range.last)
+    }
+  }
+
+  last
+}
+
+pub fn CandidateSet.range_count(self) -> Int { @candidates.sum(candidate => candidate.ranges.size) }

@@ -1,0 +1,107 @@
+import ./ipv4 { all_groups }
+import ./samples { address, candidate, group, range }
+import ./selection { Candidate }
+
+fn describe(move: Move) -> Text {
+  (first, last) = (Address { bits: move.first }, Address { bits: move.last })
+  rps = [move.old_rp, move.new_rp].map(rp => rp.map(it => "{it}") else "none")
+  "{first}-{last} {rps.join(" > ")}"
+}
+
+fn moves_between(take before: List<Candidate>, take after: List<Candidate>) -> List<Text> {
+  (old_set, new_set) = (CandidateSet { candidates: before }, CandidateSet { candidates: after })
+  page = find(old_set, new_set, all_groups.first, all_groups.last, Limits { moves: 100 })
+  expect page.next is none
+  page.moves.map(describe)
+}
+
+test "a change of priority moves only the groups that have another candidate" {
+  backup = candidate("10.0.0.2", 20, ["239.0.0.0/8"])
+  expect moves_between([candidate("10.0.0.1", 10), backup], [candidate("10.0.0.1", 30), backup])
+    == ["239.0.0.0-239.255.255.255 10.0.0.1 > 10.0.0.2"]
+}
+
+test "groups that gain or lose their only RP are moves" {
+  expect moves_between(
+    [candidate("10.0.0.1", 1, ["239.1.0.0/16"])],
+    [candidate("10.0.0.1", 1, ["239.1.0.0/17", "224.0.0.0/32"])],
+  ) == ["224.0.0.0-224.0.0.0 none > 10.0.0.1", "239.1.128.0-239.1.255.255 10.0.0.1 > none"]
+}
+
+test "a new tie moves the blocks that the hash gives to the newcomer" {
+  (first, second) = (candidate("10.0.0.1", 1), candidate("10.0.0.2", 1, ["239.1.1.0/27"]))
+  expect moves_between([first], [first, second])
+    == ["239.1.1.4-239.1.1.11 10.0.0.1 > 10.0.0.2", "239.1.1.24-239.1.1.31 10.0.0.1 > 10.0.0.2"]
+}
+
+test "a tie that the change leaves alone is skipped without hashing its groups" {
+  tied: List<Candidate> = [candidate("10.0.0.1", 1), candidate("10.0.0.2", 1)]
+  expect moves_between(tied, tied + [candidate("10.0.0.3", 2)]).is_empty()
+}
+
+test "a search that finds nothing stops when its work runs out" {
+  (high, low) = (candidate("138.0.0.1", 1), candidate("10.0.0.1", 1))
+  (before, after) = (CandidateSet { candidates: [high] }, CandidateSet { candidates: [high, low] })
+  page = find(before, after, all_groups.first, all_groups.last, Limits { moves: 1, work: 30 })
+  expect page == Page { moves: [], next: group("224.0.0.40") }
+}
+
+// Sets that are drawn from few values, so that ranges overlap and priorities tie. Their ranges are
+// in the last 64 groups.
+type Few = u8 where it <= 2
+data DrawnRange { offset: u8 where it < 64, free_bits: u8 where it <= 6 }
+data DrawnCandidate { is_listed: Bool, priority: Few, ranges: [DrawnRange; 2] }
+data DrawnSet { ignored_bits: u8 where it <= 7, candidates: [DrawnCandidate; 4] }
+
+const window: Group = 0xefff_ffc0
+
+fn DrawnSet.build(self) -> CandidateSet {
+  addresses = ["10.0.0.1", "10.0.0.2", "138.0.0.1", "192.0.2.77"]
+  var candidates = List<Candidate>()
+  for at, drawn in @candidates {
+    ranges = drawn.ranges.map(each_range => {
+      offset = each_range.offset >> each_range.free_bits << each_range.free_bits
+      range("{Address { bits: window + offset }}/{32 - each_range.free_bits}")
+    })
+
+    if drawn.is_listed {
+      candidates.push(Candidate {
+        address: address(addresses[at]),
+        priority: drawn.priority,
+        ranges,
+      })
+    }
+  }
+
+  CandidateSet { hash_mask_length: 32 - @ignored_bits, candidates }
+}
+
+test "pages of any size add up to a comparison of each group" (
+  old_set: DrawnSet,
+  new_set: DrawnSet,
+  size: Few,
+  work: u8,
+) {
+  (before, after) = (old_set.build(), new_set.build())
+  var listed = List<(u32, Address?, Address?)>(), next: Group? = window
+  while next is some(first) {
+    page =
+      find(before, after, first, all_groups.last, Limits { moves: size + 1, work: Int(work) + 1 })
+    expect page.moves.size <= size + 1
+    for move in page.moves {
+      for each_group in move.first..=move.last {
+        listed.push((each_group, move.old_rp, move.new_rp))
+      }
+    }
+
+    next = page.next
+  }
+
+  var expected = List<(u32, Address?, Address?)>()
+  for each_group in window..=all_groups.last {
+    (old_rp, new_rp) = (before.select(each_group), after.select(each_group))
+    if old_rp != new_rp { expected.push((each_group, old_rp, new_rp)) }
+  }
+
+  expect listed == expected
+}
