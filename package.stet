@@ -4,3 +4,6 @@ stet 55 sha384:26ddffcae810c9e652173bd82c143449b901fbec22662ef3d37be99e9c436ea6b
 limits src/main.stet
   may listen on ($HOST or 127.0.0.1):($PORT or 8080)
   may connect to $DATABASE_URL
+
+  // One file names the tables, and holds the only way to write to them.
+  only src/desk may use server/tables, server/db_group.update_several, db.unchecked

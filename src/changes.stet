@@ -1,4 +1,5 @@
 // The changes that a proposal can make to a candidate set.
+import error
 import json { Json }
 import ./ipv4 { Address, Range }
 import ./selection { Candidate, CandidateSet, MaskLength }
@@ -20,7 +21,7 @@ pub data Update { address: Address, priority: u8? = none, ranges: Ranges? = none
 pub data Removal { address: Address }
 pub data HashMask { length: MaskLength }
 
-pub table Problem   | message: Literal {
+pub table Problem   | message: error.Sentence {
   already_candidate | "is already a candidate"
   not_a_candidate   | "isn't a candidate"
   set_is_full       | "can't be added, because the set is full"

@@ -1,5 +1,6 @@
 // The tables, and how accounts are kept.
 import server/db
+import server/db_group
 import server/idempotency_sql
 import server/members_sql
 import server/session_sql
@@ -16,5 +17,31 @@ pub Migrations is db.Schema {
     members_sql.create_table,
     session_sql.create_table,
     idempotency_sql.create_table,
+    db_group.create_table,
+    db.step(
+      "create_current_set",
+      """
+        create table current_set (
+          is_only_row boolean primary key default true check (is_only_row),
+          version bigint not null,
+          candidate_set jsonb not null);
+        insert into current_set (version, candidate_set)
+        values (0, '\{"hash_mask_length": 30, "candidates": []}')
+        """,
+    ),
+    db.step(
+      "create_proposal",
+      """
+        create table proposal (
+          id bigserial primary key,
+          title text not null,
+          author_id text not null references st_member,
+          drafted_at timestamptz not null default now(),
+          changes jsonb not null,
+          base_version bigint not null,
+          before jsonb not null,
+          after jsonb not null)
+        """,
+    ),
   ]
 }

@@ -14,9 +14,11 @@ import server/session
 import server/session_sql
 import ./database { accounts }
 import ./engineers
+import ./proposals
 
 fn add_routes(edit router: http.Router<Text>) {
   engineers.add_routes(edit router)
+  proposals.add_routes(edit router)
   router.health("/healthz", () => true)
 }
 

@@ -79,3 +79,80 @@ test "a new password ends the old one and its sessions" {
     expect log_in("ann", "only ann knows").status() == 200
   })
 }
+
+// ## Proposals
+
+fn two_engineers() -> (TestClient, TestClient) {
+  admin = signed_in("admin")
+  (add_engineer(admin, "ann"), add_engineer(admin, "bo"))
+}
+
+fn add(address: Str, priority: Int, range: Str = "224.0.0.0/4") -> Text {
+  json.object()
+    .put("action", "add")
+    .put("address", address)
+    .put("priority", priority)
+    .put("ranges", [range])
+    .finish()
+}
+
+fn set_priority(address: Str, priority: Int) -> Text {
+  json.object().put("action", "update").put("address", address).put("priority", priority).finish()
+}
+
+fn send_draft(author: TestClient, changes: [Text]) -> Reply {
+  author.post("/proposals", "\{\"title\":\"CHG-1\",\"changes\":[{changes.join(",")}]}")
+}
+
+// Returns the new proposal's path.
+fn draft(author: TestClient, changes: [Text]) -> Text {
+  "/proposals/{send_draft(author, changes).int_at("id")}"
+}
+
+test "a draft is shown to other engineers, and leaves the candidates alone" {
+  with_server(() => {
+    (ann, bo) = two_engineers()
+    shown = bo.get(draft(ann, [add("10.0.0.1", 10)]))
+    expect shown.text_at("title") == "CHG-1" and shown.text_at("author") == "ann"
+    expect shown.json_at("changes.0") == add("10.0.0.1", 10)
+    expect shown.int_at("before.candidates.size") == 0
+    expect shown.json_at("after.candidates")
+      == `[{"address":"10.0.0.1","priority":10,"ranges":["224.0.0.0/4"]}]`
+    expect bo.get("/candidates").body
+      == `{"version":0,"candidate_set":{"hash_mask_length":30,"candidates":[]}}`
+    expect bo.get("/proposals/99").status() == 404
+  })
+}
+
+test "proposals are listed newest first, a page at a time" {
+  with_server(() => {
+    (ann, bo) = two_engineers()
+    for author in [ann, bo] { _ = draft(author, [add("10.0.0.1", 10)]) }
+    first = ann.get("/proposals?limit=1")
+    expect first.text_at("items.0.author") == "bo"
+    expect ann.get("/proposals?after={first.text_at("next")}").text_at("items.0.author") == "ann"
+  })
+}
+
+test "a draft that can't be applied says why, and isn't saved" {
+  with_server(() => {
+    admin = signed_in("admin")
+    unknown = send_draft(admin, [add("10.0.0.1", 10), set_priority("10.0.0.9", 1)])
+    expect unknown.status() == 400 and unknown.text_at("field") == "changes[1].address"
+    expect unknown.contains("isn't a candidate")
+
+    unicast = send_draft(admin, [add("10.0.0.1", 10, "10.0.0.0/8")])
+    expect unicast.status() == 400 and unicast.contains("inside 224.0.0.0/4")
+    expect send_draft(admin, []).status() == 400
+    expect admin.get("/proposals").int_at("items.size") == 0
+  })
+}
+
+test "a draft that's sent again after a lost reply is saved once" {
+  with_server(() => {
+    admin = signed_in("admin").with_header("idempotency-key", "k")
+    _ = simulate(only: [:lost_reply], () => send_draft(admin, [add("10.0.0.1", 10)]))
+    expect send_draft(admin, [add("10.0.0.1", 10)]).status() == 201
+    expect admin.get("/proposals").int_at("items.size") == 1
+  })
+}

@@ -1,4 +1,5 @@
 // Chooses a group's rendezvous point (RP) from the candidates.
+import json { Json }
 import ./ipv4 { Address, Group, Range }
 
 // A lower priority is preferred.
@@ -7,6 +8,7 @@ pub data Candidate { address: Address, priority: u8, ranges: List<Range> }
 pub type MaskLength = Int where 0 <= it <= 32
 
 pub data CandidateSet { hash_mask_length: MaskLength = 30, candidates: List<Candidate> = [] }
+pub CandidateSet is Json
 
 // ## The rule, in the words of the spec
 

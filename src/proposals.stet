@@ -1,0 +1,75 @@
+// The routes for the candidate set and for proposals.
+import error
+import format
+import json { AsText, Json }
+import sql { Row }
+import server/db { Page, Tx }
+import server/http { Created, SignedIn }
+import server/members_sql
+import server/owned
+import server/row
+import server/verbs { Verbs }
+import ./changes { Change }
+import ./desk { ChangeList, Current }
+import ./selection { CandidateSet }
+
+pub fn add_routes(edit router: http.Router<Text>) {
+  router.read("GET /candidates", show_candidates)
+  router.read("GET /proposals", list)
+  router.query("GET /proposals/:id", show)
+
+  // One proposal may bring in a whole set of the largest size.
+  router.with(http.Options { max_body: 1 << 19 }, group => group.change("POST /proposals", draft))
+}
+
+fn show_candidates(engineer: SignedIn<Text>) -> Current {
+  row.required(db.one<Current>("select version, candidate_set from {desk.current(engineer)}"))
+}
+
+type Title = Text where 1 <= it.char_count() <= 200, "must have 1 to 200 characters"
+type Changes = List<Change> where 1 <= it.size <= 250, "must have 1 to 250 changes"
+
+data Draft is Json { title: Title, changes: Changes }
+data Drafted is Json { id: Int }
+
+fn draft(author: SignedIn<Text>, edit tx: Tx, new: Draft) -> Created<Drafted> {
+  Created(Drafted { id: desk.draft(edit tx, author, new.title, new.changes) })
+}
+
+data Summary is Json, Row {
+  id: Int,
+  title: Text,
+  author: Text,
+  drafted_at: Moment,
+  base_version: Int,
+}
+
+fn summaries(engineer: SignedIn<Text>) -> sql.Rows<Summary> {
+  """
+    select proposal.id, title, author.name as author, drafted_at, base_version
+    from {desk.proposals(engineer)}
+    join {members_sql.member_names()} author on author.id = proposal.author_id
+    """
+}
+
+fn list(engineer: SignedIn<Text>, paging: owned.Wanted<100>) -> Page<Summary> {
+  db.page<Summary>(summaries(engineer), "id desc", paging.page())
+}
+
+data Contents is Row {
+  changes: AsText<ChangeList>,
+  before: AsText<CandidateSet>,
+  after: AsText<CandidateSet>,
+}
+
+data Detail is Json { summary: format.Flat<Summary>, contents: format.Flat<Contents> }
+
+fn show(engineer: SignedIn<Text>, edit tx: Tx, id: Int) -> Detail {
+  summary = error.found(tx.find<Summary>(summaries(engineer), id))
+  contents = row.required(
+    tx.one<Contents>(
+      "select changes, before, after from {desk.proposals(engineer)} where id = {id}"
+    )
+  )
+  Detail { summary: format.Flat(summary), contents: format.Flat(contents) }
+}
