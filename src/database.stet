@@ -43,5 +43,17 @@ pub Migrations is db.Schema {
           after jsonb not null)
         """,
     ),
+    db.step(
+      "add_approval",
+      """
+        alter table proposal
+          add column approver_id text references st_member,
+          add column approved_at timestamptz,
+          add constraint approval_is_whole check ((approver_id is null) = (approved_at is null)),
+          add constraint approver_is_not_author check (approver_id <> author_id);
+        create unique index one_approval_per_version on proposal (base_version)
+          where approver_id is not null
+        """,
+    ),
   ]
 }

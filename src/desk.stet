@@ -25,6 +25,14 @@ pub data Proposal is Row {
   base_version: Int,
   before: AsText<CandidateSet>,
   after: AsText<CandidateSet>,
+  approver_id: Text? = none,
+  approved_at: Moment? = none,
+}
+
+// Comparing versions too means that a proposal stays stale if the set changes and then changes
+// back.
+fn Proposal.is_against(self, set: Current) -> Bool {
+  @base_version == set.version and @before == set.candidate_set
 }
 
 // ## Reading
@@ -70,6 +78,44 @@ fn Desk.draft(edit self, author_id: Str, title: Str, wanted: [Change]) {
   }
 }
 
+// Applies the proposal, and returns the new current set.
+pub fn approve(edit tx: Tx, approver: SignedIn<Text>, id: Int) -> Current {
+  now = Clock.now()
+  update(edit tx, approver, id, (desk, who) => desk.approve(who, now)).current
+}
+
+fn Desk.approve(edit self, approver_id: Str, now: Moment) {
+  // Nothing else stands in the way of an approval, and one that succeeds is recorded.
+  claim succeeds
+    == (old @proposal is some(waiting)
+      and waiting.approver_id is none
+      and waiting.author_id != approver_id
+      and waiting.is_against(old @current))
+  claim if succeeds {
+    @proposal is some(approved) and approved.approver_id is not none
+  }
+
+  edit proposal = @proposal else fail error.not_found()
+  if proposal.approver_id is not none {
+    fail error.conflict("This proposal has already been approved.", code: "already_approved")
+  }
+
+  if proposal.author_id == approver_id {
+    fail error.new(403, "Another engineer has to approve your proposal.", code: "own_proposal")
+  }
+
+  if not proposal.is_against(@current) {
+    fail error.conflict(
+      "The candidate set has changed since this proposal was drafted. Draft it again.",
+      code: "stale",
+    )
+  }
+
+  proposal.approver_id = approver_id
+  proposal.approved_at = now
+  @current = Current { version: @current.version + 1, candidate_set: proposal.after }
+}
+
 // Locks and loads proposal `id` and the current set, and saves what `change` does to them.
 fn update(
   edit tx: Tx,
@@ -104,13 +150,47 @@ fn proposal_table(edit stored: Proposal?, edit group: db_group.Tables) {
 
 // These claims are proved for every `change` that the program passes.
 fn keep_rules(edit desk: Desk, who: Str, change: pure fn(edit Desk, Str) fails error.Error) {
-  // A new proposal is by whoever drafts it, and is against the current set, which it leaves alone.
+  // A new proposal is by whoever drafts it, is against the current set, and isn't yet approved.
   claim if succeeds and (old desk).proposal is none and desk.proposal is some(drafted) {
-    drafted.author_id == who
-      and drafted.base_version == desk.current.version
-      and drafted.before == desk.current.candidate_set
-      and desk.current == (old desk).current
+    drafted.author_id == who and drafted.is_against(desk.current) and drafted.approver_id is none
+  }
+
+  // A proposal is never edited or removed, so its preview stays true. An approval is final.
+  claim if succeeds and (old desk).proposal is some(was) {
+    desk.proposal is some(now)
+      and now
+        == if was.approver_id is none {
+          Proposal { ..was, approver_id: now.approver_id, approved_at: now.approved_at }
+        } else {
+          was
+        }
+  }
+
+  // The set changes only by an approval, and an approval applies just what was previewed.
+  claim if succeeds {
+    if is_approval(old desk, desk) {
+      is_sound_approval(old desk, desk, who)
+    } else {
+      desk.current == (old desk).current
+    }
   }
 
   change(edit desk, who)
+}
+
+spec fn is_approval(was: Desk, now: Desk) -> Bool {
+  was.proposal is some(waiting)
+    and waiting.approver_id is none
+    and now.proposal is some(approved)
+    and approved.approver_id is not none
+}
+
+spec fn is_sound_approval(was: Desk, now: Desk, who: Str) -> Bool {
+  proposal = now.proposal else return false
+  by_second_engineer = proposal.approver_id is some(id) and id == who and proposal.author_id != who
+  set_was_as_previewed =
+    was.current.candidate_set == proposal.before and was.current.version == proposal.base_version
+  set_is_as_proposed =
+    now.current.candidate_set == proposal.after and now.current.version == was.current.version + 1
+  by_second_engineer and set_was_as_previewed and set_is_as_proposed
 }

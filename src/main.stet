@@ -13,8 +13,12 @@ import server/members_sql
 import server/session
 import server/session_sql
 import ./database { accounts }
+import ./desk
 import ./engineers
 import ./proposals
+
+// Only these write to the database, so the rules on `desk.update` cover every route.
+claim never uses Db.write except [desk.update, engineers.add_routes, members.add_admin_from_env]
 
 fn add_routes(edit router: http.Router<Text>) {
   engineers.add_routes(edit router)

@@ -1,6 +1,8 @@
 // These tests run the real server beside an empty database, on a simulated network and clock.
+import error
 import json
 import keys { FakeKeys }
+import tasks
 import server/db { Schema }
 import server/scenarios { Reply, TestClient, anonymous, as_user, kill, start }
 import server/test_db
@@ -154,5 +156,98 @@ test "a draft that's sent again after a lost reply is saved once" {
     _ = simulate(only: [:lost_reply], () => send_draft(admin, [add("10.0.0.1", 10)]))
     expect send_draft(admin, [add("10.0.0.1", 10)]).status() == 201
     expect admin.get("/proposals").int_at("items.size") == 1
+  })
+}
+
+// ## Approvals
+
+fn approve(approver: TestClient, proposal: Str) -> Reply { approver.post("{proposal}/approve", "") }
+
+fn is_refused(reply: Reply, status: Int, code: Str) -> Bool {
+  reply.status() == status and reply.text_at("code") == code
+}
+
+test "a second engineer's approval applies a proposal, once" {
+  with_server(() => {
+    (ann, bo) = two_engineers()
+    proposal = draft(ann, [add("10.0.0.1", 10)])
+    expect is_refused(approve(ann, proposal), 403, "own_proposal")
+    expect ann.get(proposal).text_at("status") == "open"
+
+    expect approve(bo, proposal).int_at("version") == 1
+    shown = ann.get(proposal)
+    expect shown.text_at("status") == "approved" and shown.text_at("approver") == "bo"
+    expect shown.text_at("approved_at").starts_with("2027-03-01T09")
+    expect ann.get("/candidates").json_at("candidate_set") == shown.json_at("after")
+
+    expect is_refused(approve(bo, proposal), 409, "already_approved")
+    expect approve(bo, "/proposals/99").status() == 404
+    expect ann.get("/candidates").int_at("version") == 1
+  })
+}
+
+test "a proposal can't be approved once the set has changed, even if it changes back" {
+  with_server(() => {
+    (ann, bo) = two_engineers()
+    expect approve(bo, draft(ann, [add("10.0.0.1", 10)])).status() == 200
+    late = draft(ann, [add("10.0.0.2", 15)])
+    for priority in [20, 10] {
+      expect approve(ann, draft(bo, [set_priority("10.0.0.1", priority)])).status() == 200
+      expect is_refused(approve(bo, late), 409, "stale")
+      expect bo.get(late).text_at("status") == "stale"
+    }
+
+    expect bo.get("/candidates").json_at("candidate_set") == bo.get(late).json_at("before")
+  })
+}
+
+test "of several approvals at once, only one is applied" {
+  with_server(() => {
+    (ann, bo) = two_engineers()
+    (first, second) = (draft(ann, [add("10.0.0.1", 10)]), draft(bo, [add("10.0.0.2", 10)]))
+    attempts = [(bo, first), (ann, second), (signed_in("admin"), first)]
+    statuses = tasks.map_index(3, at => approve(attempts[at].0, attempts[at].1).status())
+    expect statuses.sorted() == [200, 409, 409]
+
+    winner = attempts[statuses.find(200) else panic("one was applied")].1
+    current = ann.get("/candidates")
+    expect current.int_at("version") == 1
+    expect current.json_at("candidate_set") == ann.get(winner).json_at("after")
+  })
+}
+
+test "whatever fails, an approval is saved whole or not at all" {
+  set_time_limit(5m)
+  with_server(() => {
+    (ann, bo) = two_engineers()
+    proposal = draft(ann, [add("10.0.0.1", 10)])
+    reply = simulate(() => approve(bo, proposal))
+    kill()
+    start([])
+
+    (shown, current) = (ann.get(proposal), ann.get("/candidates"))
+    is_approved = shown.text_at("status") == "approved"
+    expect is_approved or not (reply.end is :status(200))
+    expect current.int_at("version") == if is_approved { 1 } else { 0 }
+    expect current.json_at("candidate_set")
+      == shown.json_at(if is_approved { "after" } else { "before" })
+  })
+}
+
+test "the database itself refuses a self-approval, and two approvals against one version" {
+  with_server(() => {
+    (ann, bo) = two_engineers()
+    _ = draft(ann, [add("10.0.0.1", 10)])
+    _ = draft(ann, [add("10.0.0.2", 10)])
+    with db.Pool = db.new_pool(), db.Db = test_db.of_scene() {
+      expect db.execute(
+        "update proposal set approver_id = author_id, approved_at = now() where id = 1"
+      ) fails error.Error { cause: :constraint("approver_is_not_author"), .. }
+      expect db.execute(
+        "update proposal set approver_id = (select id from st_member where name = 'bo'), approved_at = now()"
+      ) fails error.Error { cause: :duplicate("one_approval_per_version"), .. }
+    }
+
+    expect approve(bo, "/proposals/1").status() == 200
   })
 }

@@ -17,6 +17,7 @@ pub fn add_routes(edit router: http.Router<Text>) {
   router.read("GET /candidates", show_candidates)
   router.read("GET /proposals", list)
   router.query("GET /proposals/:id", show)
+  router.change("POST /proposals/:id/approve", approve)
 
   // One proposal may bring in a whole set of the largest size.
   router.with(http.Options { max_body: 1 << 19 }, group => group.change("POST /proposals", draft))
@@ -36,19 +37,39 @@ fn draft(author: SignedIn<Text>, edit tx: Tx, new: Draft) -> Created<Drafted> {
   Created(Drafted { id: desk.draft(edit tx, author, new.title, new.changes) })
 }
 
+data Approved is Json { version: Int }
+
+fn approve(approver: SignedIn<Text>, edit tx: Tx, id: Int) -> Approved {
+  Approved { version: desk.approve(edit tx, approver, id).version }
+}
+
+// A stale proposal is one that can no longer be approved, because another was approved first.
+type Status = open | approved | stale
+Status is Json, Row
+
 data Summary is Json, Row {
   id: Int,
   title: Text,
   author: Text,
   drafted_at: Moment,
   base_version: Int,
+  status: Status,
+  approver: Text?,
+  approved_at: Moment?,
 }
 
 fn summaries(engineer: SignedIn<Text>) -> sql.Rows<Summary> {
   """
-    select proposal.id, title, author.name as author, drafted_at, base_version
+    select proposal.id, title, author.name as author, drafted_at, base_version,
+      approver.name as approver, approved_at,
+      case
+        when approver_id is not null then 'approved'
+        when base_version = (select version from {desk.current(engineer)}) then 'open'
+        else 'stale'
+      end as status
     from {desk.proposals(engineer)}
     join {members_sql.member_names()} author on author.id = proposal.author_id
+    left join {members_sql.member_names()} approver on approver.id = proposal.approver_id
     """
 }
 
