@@ -15,6 +15,7 @@ import server/session_sql
 import ./database { accounts }
 import ./desk
 import ./engineers
+import ./previews
 import ./proposals
 
 // Only these write to the database, so the rules on `desk.update` cover every route.
@@ -23,6 +24,7 @@ claim never uses Db.write except [desk.update, engineers.add_routes, members.add
 fn add_routes(edit router: http.Router<Text>) {
   engineers.add_routes(edit router)
   proposals.add_routes(edit router)
+  previews.add_routes(edit router)
   router.health("/healthz", () => true)
 }
 

@@ -251,3 +251,67 @@ test "the database itself refuses a self-approval, and two approvals against one
     expect approve(bo, "/proposals/1").status() == 200
   })
 }
+
+// ## Previews
+
+// Returns a proposal that ties a second RP with the only one, for every group.
+fn draft_tie(ann: TestClient, bo: TestClient) -> Text {
+  expect approve(bo, draft(ann, [add("10.0.0.1", 10), add("10.0.0.2", 20)])).status() == 200
+  draft(ann, [set_priority("10.0.0.2", 10)])
+}
+
+test "a preview lists each range's old and new RP, with null for none" {
+  with_server(() => {
+    admin = signed_in("admin")
+    proposal = draft(admin, [add("10.0.0.1", 10, "239.0.0.0/8")])
+    expect admin.get("{proposal}/preview").body
+      == `{"base_version":0,"moves":[{"first_group":"239.0.0.0","last_group":"239.255.255.255","old_rp":null,"new_rp":"10.0.0.1"}],"next":null}`
+    expect admin.get("/proposals/99/preview").status() == 404
+  })
+}
+
+test "a preview can be narrowed to some groups, and read a page at a time" {
+  with_server(() => {
+    (ann, bo) = two_engineers()
+    preview = "{draft_tie(ann, bo)}/preview?groups=239.1.1.0/27"
+    first = bo.get("{preview}&limit=1")
+    expect first.json_at("moves")
+      == `[{"first_group":"239.1.1.4","last_group":"239.1.1.11","old_rp":"10.0.0.1","new_rp":"10.0.0.2"}]`
+
+    second = bo.get("{preview}&limit=1&from={first.text_at("next")}")
+    expect second.text_at("moves.0.first_group") == "239.1.1.24"
+    expect second.text_at("moves.0.last_group") == "239.1.1.31" and second.json_at("next") == "null"
+
+    for bad in ["from=239.1.1.32", "from=239.1.0.255", "from=10.0.0.1", "limit=0", "limit=10001"] {
+      expect bo.get("{preview}&{bad}").status() == 400
+    }
+  })
+}
+
+test "a change of the hash mask alone moves groups" {
+  with_server(() => {
+    (ann, bo) = two_engineers()
+    expect approve(bo, draft_tie(ann, bo)).status() == 200
+    proposal = draft(ann, [`{"action":"set_hash_mask","length":28}`])
+    expect bo.get("{proposal}/preview?groups=239.1.1.0/28").json_at("moves")
+      == `[{"first_group":"239.1.1.4","last_group":"239.1.1.11","old_rp":"10.0.0.2","new_rp":"10.0.0.1"}]`
+  })
+}
+
+fn stored_rows() -> List<List<Text?>> {
+  test_db.rows("select * from current_set") + test_db.rows("select * from proposal order by id")
+}
+
+test "a preview changes nothing, and reads the same after the approval" {
+  with_server(() => {
+    (ann, bo) = two_engineers()
+    proposal = draft_tie(ann, bo)
+    rows = stored_rows()
+    preview = bo.get("{proposal}/preview")
+    expect preview.int_at("moves.size") == 1_000
+    expect stored_rows() == rows
+
+    expect approve(bo, proposal).status() == 200
+    expect bo.get("{proposal}/preview").body == preview.body
+  })
+}

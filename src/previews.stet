@@ -1,0 +1,80 @@
+// The routes that show which groups a proposal moves.
+import error
+import json { AsText, Json }
+import sql { Row }
+import server/db
+import server/http { Request, SignedIn }
+import server/verbs { Verbs }
+import ./desk
+import ./ipv4 { Address, Group, Range }
+import ./moves { Limits, Move }
+import ./selection { CandidateSet }
+
+pub fn add_routes(edit router: http.Router<Text>) {
+  // A preview changes nothing.
+  claim before http.Router.adds(_, route, _) { not route.writes }
+
+  router.read("GET /proposals/:id/preview", preview)
+}
+
+data Comparison is Row {
+  base_version: Int,
+  before: AsText<CandidateSet>,
+  after: AsText<CandidateSet>,
+}
+
+fn load(engineer: SignedIn<Text>, id: Int) -> Comparison {
+  error.found(
+    db.one<Comparison>(
+      "select base_version, before, after from {desk.proposals(engineer)} where id = {id}"
+    )
+  )
+}
+
+const max_page_size = 10_000
+type PageSize = Int where 1 <= it <= max_page_size
+
+fn Comparison.page(self, first: Group, last: Group, size: PageSize) -> moves.Page {
+  require first <= last
+
+  moves.find(@before.value, @after.value, first, last, Limits { moves: size })
+}
+
+data ShownMove { first_group: Address, last_group: Address, old_rp: Address?, new_rp: Address? }
+ShownMove is Json { writes_null = true }
+
+fn ShownMove.of(move: Move) -> ShownMove {
+  ShownMove {
+    first_group: Address { bits: move.first },
+    last_group: Address { bits: move.last },
+    old_rp: move.old_rp,
+    new_rp: move.new_rp,
+  }
+}
+
+// `from` is the `next` of the page before.
+data Wanted is http.Query {
+  groups: Range = ipv4.all_groups,
+  from: Address? = none,
+  limit: PageSize = 1_000,
+}
+
+fn Wanted.first_group(self) -> Group? {
+  from = @from else return @groups.first
+  group = try Group.of(from.bits)
+  if @groups.has(group) { group } else { none }
+}
+
+data Preview { base_version: Int, moves: List<ShownMove>, next: Address? }
+Preview is Json { writes_null = true }
+
+fn preview(engineer: SignedIn<Text>, request: Request, id: Int, wanted: Wanted) -> Preview {
+  first = error.check_field("from", wanted.first_group(), "must be one of the groups asked for")
+  comparison = load(engineer, id)
+  page = request.compute(() => comparison.page(first, wanted.groups.last, wanted.limit))
+  Preview {
+    base_version: comparison.base_version,
+    moves: page.moves.map(ShownMove.of),
+    next: page.next.map(bits => Address { bits }),
+  }
+}
