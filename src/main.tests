@@ -315,3 +315,61 @@ test "a preview changes nothing, and reads the same after the approval" {
     expect bo.get("{proposal}/preview").body == preview.body
   })
 }
+
+// ## Downloads
+
+const csv_header: Str = "first_group,last_group,old_rp,new_rp\r\n"
+
+test "the moves download as CSV" {
+  with_server(() => {
+    admin = signed_in("admin")
+    proposal = draft(admin, [add("10.0.0.1", 10, "239.0.0.0/8")])
+    file = admin.get("{proposal}/moves.csv")
+    expect file.header("content-type") == "text/csv; charset=utf-8"
+    expect file.header("content-disposition").contains("proposal-1-moves.csv")
+    expect file.body == "{csv_header}239.0.0.0,239.255.255.255,none,10.0.0.1\r\n"
+    expect admin.get("{proposal}/moves.csv?groups=238.0.0.0/8").body == csv_header
+    expect admin.get("/proposals/99/moves.csv").status() == 404
+  })
+}
+
+test "a download of several pages has the same moves as the preview" {
+  with_server(() => {
+    (ann, bo) = two_engineers()
+    proposal = draft_tie(ann, bo)
+    var expected = "{csv_header}", next: Text? = "239.0.0.0"
+    while next is some(from) {
+      page =
+        json.parse(bo.get("{proposal}/preview?groups=239.0.0.0/14&limit=7000&from={from}").body)
+      for move in page.at("moves").items() {
+        cells = ["first_group", "last_group", "old_rp", "new_rp"].map(name => move.at(name).text())
+        expected.add("{cells.join(",")}\r\n")
+      }
+
+      next = page.at("next").opt_text()
+    }
+
+    expect expected.lines().size > 10_001
+    expect bo.get("{proposal}/moves.csv?groups=239.0.0.0/14").body == expected
+  })
+}
+
+// ## Access
+
+test "nobody sees or changes anything without signing in, or after they're disabled" {
+  with_server(() => {
+    (ann, bo) = two_engineers()
+    proposal = draft(ann, [add("10.0.0.1", 10)])
+    expect signed_in("admin").post("/engineers/bo/disable", "").status() == 204
+    for outsider in [anonymous(), bo] {
+      expect outsider.get("/candidates").status() == 401
+        and outsider.get("/proposals").status() == 401
+      for part in ["", "/preview", "/moves.csv"] {
+        expect outsider.get("{proposal}{part}").status() == 401
+      }
+
+      expect send_draft(outsider, [add("10.0.0.2", 10)]).status() == 401
+      expect approve(outsider, proposal).status() == 401
+    }
+  })
+}

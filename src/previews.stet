@@ -1,9 +1,11 @@
 // The routes that show which groups a proposal moves.
+import csv
 import error
 import json { AsText, Json }
 import sql { Row }
 import server/db
 import server/http { Request, SignedIn }
+import server/sheets
 import server/verbs { Verbs }
 import ./desk
 import ./ipv4 { Address, Group, Range }
@@ -15,6 +17,7 @@ pub fn add_routes(edit router: http.Router<Text>) {
   claim before http.Router.adds(_, route, _) { not route.writes }
 
   router.read("GET /proposals/:id/preview", preview)
+  router.stream("GET /proposals/:id/moves.csv", download)
 }
 
 data Comparison is Row {
@@ -77,4 +80,42 @@ fn preview(engineer: SignedIn<Text>, request: Request, id: Int, wanted: Wanted) 
     moves: page.moves.map(ShownMove.of),
     next: page.next.map(bits => Address { bits }),
   }
+}
+
+data Within is http.Query { groups: Range = ipv4.all_groups }
+
+// The file can have tens of millions of rows, so each page is sent as it's found. If that fails
+// partway, the response breaks off, and a client can tell that it isn't whole.
+fn download(
+  engineer: SignedIn<Text>,
+  edit out: http.Stream,
+  request: Request,
+  id: Int,
+  within: Within,
+) {
+  comparison = load(engineer, id)
+  out.send_with(sheets.download("proposal-{id}-moves.csv", csv.Writer.for_programs(',')), to => {
+    to.add("first_group,last_group,old_rp,new_rp\r\n")
+    var next: Group? = within.groups.first
+    while next is some(first) {
+      (rows, rest) = request.compute(() => {
+        page = comparison.page(first, within.groups.last, max_page_size)
+        (csv_rows(page.moves), page.next)
+      })
+
+      to.add(rows)
+      next = rest
+    }
+  })
+}
+
+fn csv_rows(found: [Move]) -> Text {
+  var sheet = csv.Writer.for_programs(',')
+  for move in found {
+    for bits in [move.first, move.last] { sheet.write_cell("{Address { bits }}") }
+    for rp in [move.old_rp, move.new_rp] { sheet.write_cell(rp.map(it => "{it}") else "none") }
+    sheet.end_row()
+  }
+
+  sheet.take_text()
 }
