@@ -1,0 +1,141 @@
+#!/usr/bin/env python3
+"""Drives the built server with the largest inputs, and compares its moves with a plain model."""
+import json
+import os
+import random
+import subprocess
+import time
+import urllib.request
+from ipaddress import ip_address, ip_network
+
+URL = os.environ["URL"]
+HEADER = b"first_group,last_group,old_rp,new_rp\r\n"
+
+
+def send(token, path, body=None):
+    headers = {"content-type": "application/json"}
+    if token:
+        headers["authorization"] = f"Bearer {token}"
+    data = None if body is None else json.dumps(body).encode()
+    return urllib.request.urlopen(urllib.request.Request(URL + path, data, headers), timeout=120)
+
+
+def call(token, path, body=None):
+    with send(token, path, body) as reply:
+        return json.load(reply)
+
+
+def model(candidate_set):
+    """Returns a function from a group to its RP, written from the words of the spec."""
+    mask = 2**32 - 2 ** (32 - candidate_set["hash_mask_length"])
+    candidates = [
+        (c["priority"], int(ip_address(c["address"])), [ip_network(r) for r in c["ranges"]])
+        for c in candidate_set["candidates"]
+    ]
+
+    def select(group):
+        inner = 1103515245 * (int(group) & mask) + 12345
+        ranks = [
+            (-priority, (1103515245 * (inner ^ address) + 12345) % 2**31, address)
+            for priority, address, ranges in candidates
+            if any(group in each for each in ranges)
+        ]
+        return str(ip_address(max(ranks)[2])) if ranks else "none"
+
+    return select
+
+
+def draft(token, changes):
+    return "/proposals/%d" % call(token, "/proposals", {"title": "CHG", "changes": changes})["id"]
+
+
+def check_download(token, proposal, groups):
+    """Checks every group of a range against the model, and returns how many move."""
+    listed = []
+    with send(token, f"{proposal}/moves.csv?groups={groups}") as reply:
+        assert reply.readline() == HEADER
+        for line in reply:
+            first, last, old, new = line.decode().strip().split(",")
+            for bits in range(int(ip_address(first)), int(ip_address(last)) + 1):
+                listed.append((ip_address(bits), old, new))
+
+    shown = call(token, proposal)
+    before, after = model(shown["before"]), model(shown["after"])
+    choices = [(group, before(group), after(group)) for group in ip_network(groups)]
+    assert listed == [choice for choice in choices if choice[1] != choice[2]]
+    return len(listed)
+
+
+def read_whole_download(token, proposal):
+    """Returns the number of rows. A download that breaks off raises an error."""
+    started, lines, size = time.time(), 0, 0
+    with send(token, f"{proposal}/moves.csv") as reply:
+        while chunk := reply.read(1 << 20):
+            lines, size = lines + chunk.count(b"\n"), size + len(chunk)
+    print(f"{proposal}: {lines - 1} rows, {size} bytes, {time.time() - started:.1f} s")
+    return lines - 1
+
+
+def add(address, priority, ranges):
+    return {"action": "add", "address": address, "priority": priority, "ranges": ranges}
+
+
+def two_tied_over_every_group(ann, bo):
+    both = [add("10.0.0.1", 1, ["224.0.0.0/4"]), add("10.0.0.2", 2, ["224.0.0.0/4"])]
+    call(bo, draft(ann, both) + "/approve", {})
+    tie = draft(ann, [{"action": "update", "address": "10.0.0.2", "priority": 1}])
+    assert check_download(bo, tie, "239.255.192.0/18") > 0
+    assert len(call(bo, tie + "/preview?limit=10000")["moves"]) == 10_000
+    assert read_whole_download(bo, tie) > 10_000_000
+    removals = [{"action": "remove", "address": each["address"]} for each in both]
+    call(bo, draft(ann, removals) + "/approve", {})
+
+
+def largest_set(ann, bo):
+    """Has 100 candidates with 100 ranges each. Half of the ranges crowd into one /22."""
+    rng = random.Random(1)
+
+    def ranges():
+        crowded = [(0xEFC8C800 + rng.randrange(1 << 10), rng.randint(28, 32)) for _ in range(50)]
+        spread = [(0xE0000000 + rng.randrange(1 << 28), rng.randint(16, 32)) for _ in range(50)]
+        return [str(ip_network(each, strict=False)) for each in crowded + spread]
+
+    addresses = [f"{rng.choice([10, 138, 192])}.168.100.{100 + n}" for n in range(100)]
+    additions = [add(address, rng.randrange(3), ranges()) for address in addresses]
+    call(bo, draft(ann, additions) + "/approve", {})
+
+    changes = [{"action": "update", "address": each, "ranges": ranges()} for each in addresses]
+    proposal = draft(ann, changes + [{"action": "set_hash_mask", "length": 32}])
+    assert check_download(bo, proposal, "239.200.200.0/22") > 0
+    assert read_whole_download(bo, proposal) > 0
+    assert call(bo, proposal + "/approve", {}) == {"version": 4}
+
+
+def wait_until_ready(server):
+    for _ in range(600):
+        assert server.poll() is None, "the server stopped"
+        try:
+            return send(None, "/healthz").close()
+        except OSError:
+            time.sleep(0.1)
+    raise TimeoutError("the server didn't start")
+
+
+def main():
+    admin = {"name": "ann", "password": "secret of ann"}
+    engineer = {"name": "bo", "password": "secret of bo"}
+    settings = {**os.environ, "ADMIN_NAME": admin["name"], "ADMIN_PASSWORD": admin["password"]}
+    server = subprocess.Popen([os.environ["PROGRAM"]], env=settings)
+    try:
+        wait_until_ready(server)
+        ann = call(None, "/login", admin)["token"]
+        call(ann, "/engineers", engineer)
+        bo = call(None, "/login", engineer)["token"]
+        two_tied_over_every_group(ann, bo)
+        largest_set(ann, bo)
+    finally:
+        server.terminate()
+        server.wait()
+
+
+main()
