@@ -16,8 +16,11 @@ pub fn add_routes(edit router: http.Router<Text>) {
   // A preview changes nothing.
   claim before http.Router.adds(_, route, _) { not route.writes }
 
-  router.read("GET /proposals/:id/preview", preview)
-  router.stream("GET /proposals/:id/moves.csv", download)
+  // The slowest page takes about 50 ms, on a helper thread. This leaves room for a slow machine.
+  router.with(http.Options { cpu: 2s }, group => {
+    group.read("GET /proposals/:id/preview", preview)
+    group.stream("GET /proposals/:id/moves.csv", download)
+  })
 }
 
 data Comparison is Row {
@@ -93,11 +96,13 @@ fn download(
   id: Int,
   within: Within,
 ) {
-  comparison = load(engineer, id)
   out.send_with(sheets.download("proposal-{id}-moves.csv", csv.Writer.for_programs(',')), to => {
     to.add("first_group,last_group,old_rp,new_rp\r\n")
     var next: Group? = within.groups.first
     while next is some(first) {
+      // A stream's CPU limit starts again at each query. Without one for each page, a long search
+      // that found nothing to send would be stopped.
+      comparison = load(engineer, id)
       (rows, rest) = request.compute(() => {
         page = comparison.page(first, within.groups.last, max_page_size)
         (csv_rows(page.moves), page.next)

@@ -80,6 +80,12 @@ def add(address, priority, ranges):
     return {"action": "add", "address": address, "priority": priority, "ranges": ranges}
 
 
+def start_again(ann, bo):
+    candidates = call(ann, "/candidates")["candidate_set"]["candidates"]
+    removals = [{"action": "remove", "address": each["address"]} for each in candidates]
+    call(bo, draft(ann, removals + [{"action": "set_hash_mask", "length": 30}]) + "/approve", {})
+
+
 def two_tied_over_every_group(ann, bo):
     both = [add("10.0.0.1", 1, ["224.0.0.0/4"]), add("10.0.0.2", 2, ["224.0.0.0/4"])]
     call(bo, draft(ann, both) + "/approve", {})
@@ -87,8 +93,15 @@ def two_tied_over_every_group(ann, bo):
     assert check_download(bo, tie, "239.255.192.0/18") > 0
     assert len(call(bo, tie + "/preview?limit=10000")["moves"]) == 10_000
     assert read_whole_download(bo, tie) > 10_000_000
-    removals = [{"action": "remove", "address": each["address"]} for each in both]
-    call(bo, draft(ann, removals) + "/approve", {})
+    start_again(ann, bo)
+
+
+def long_search_that_finds_nothing(ann, bo):
+    """10.0.0.1 always hashes as 138.0.0.1 does, and loses the tie, so adding it moves nothing."""
+    tied = [add(f"138.0.0.{n}", 1, ["239.0.0.0/8"]) for n in range(99)]
+    call(bo, draft(ann, tied + [{"action": "set_hash_mask", "length": 32}]) + "/approve", {})
+    assert read_whole_download(bo, draft(ann, [add("10.0.0.1", 1, ["239.0.0.0/8"])])) == 0
+    start_again(ann, bo)
 
 
 def largest_set(ann, bo):
@@ -108,7 +121,7 @@ def largest_set(ann, bo):
     proposal = draft(ann, changes + [{"action": "set_hash_mask", "length": 32}])
     assert check_download(bo, proposal, "239.200.200.0/22") > 0
     assert read_whole_download(bo, proposal) > 0
-    assert call(bo, proposal + "/approve", {}) == {"version": 4}
+    assert call(bo, proposal + "/approve", {}) == {"version": 6}
 
 
 def wait_until_ready(server):
@@ -132,6 +145,7 @@ def main():
         call(ann, "/engineers", engineer)
         bo = call(None, "/login", engineer)["token"]
         two_tied_over_every_group(ann, bo)
+        long_search_that_finds_nothing(ann, bo)
         largest_set(ann, bo)
     finally:
         server.terminate()
