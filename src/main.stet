@@ -18,8 +18,16 @@ import ./engineers
 import ./previews
 import ./proposals
 
-// Only these write to the database, so the rules on `desk.update` cover every route.
-claim never uses Db.write except [desk.update, engineers.add_routes, members.add_admin_from_env]
+// Apart from accounts, only `desk.update` writes to the database, so its rules cover every route.
+claim never uses Db.write except [
+  desk.update,
+  members.add_admin_from_env,
+  members.add_account,
+  members.disable,
+  members.log_in_by_name,
+  members.log_out,
+  members.new_password,
+]
 
 fn add_routes(edit router: http.Router<Text>) {
   engineers.add_routes(edit router)

@@ -72,7 +72,7 @@ pub fn find(
     lists_exactly(result.moves, before, after, first, last + 1)
   }
 
-  range_count = before.range_count() + after.range_count()
+  range_count = count_ranges(before) + count_ranges(after)
   var moves = List<Move>(), at: u32 = first, work = 0
   var span = Span.starting_at(before, after, first, last)
   while at <= last {
@@ -109,6 +109,8 @@ pub fn find(
 
   Page { moves, next: none }
 }
+
+fn count_ranges(set: CandidateSet) -> Int { set.candidates.sum(candidate => candidate.ranges.size) }
 
 fn Move.is_continued_by(self, next: Move) -> Bool {
   @last + 1 == next.first and @old_rp == next.old_rp and @new_rp == next.new_rp

@@ -1,4 +1,6 @@
 // Chooses a group's rendezvous point (RP) from the candidates.
+must not panic
+
 import json { Json }
 import ./ipv4 { Address, Group, Range }
 
@@ -173,5 +175,3 @@ fn end_before_edge(ranges: [Range], group: Group) -> Group {
 
   last
 }
-
-pub fn CandidateSet.range_count(self) -> Int { @candidates.sum(candidate => candidate.ranges.size) }
