@@ -79,7 +79,6 @@ pub fn find(
     invariant span.first <= at <= span.last + 1 and first <= span.first and span.last <= last
     invariant span.is_of(before, after)
     invariant lists_exactly(moves, before, after, first, at)
-    invariant if at == first { work == 0 }
 
     if work >= limits.work { return Page { moves, next: at } }
     if at > span.last {
