@@ -16,3 +16,16 @@
 5. An approval applies exactly what was previewed, and only if the candidate set is still the one that it was previewed against.
 6. The candidate set changes only when an engineer other than the author approves a proposal.
 7. Only an engineer who is signed in sees or changes anything.
+
+## Other rules that a user would notice
+- A proposal goes stale as soon as any other is approved, even if the set later changes back. It can't be edited, withdrawn or refreshed, so draft another.
+- A stale or approved proposal can still be previewed and downloaded, against the set that it was drafted on. An open one can be downloaded before it's approved.
+- A proposal's changes are made in order. Adding a candidate that exists, or updating or removing one that doesn't, refuses the whole draft. A proposal that moves no group is allowed.
+- A group that gains its first RP or loses its last is a move. The missing RP is null in JSON, and `none` in CSV.
+- Neighboring groups that make the same move share a row, so a row needn't be a prefix. A long run may be split where a page ends.
+- A range is a prefix inside 224.0.0.0/4, and a bare address means /32. Link-local and source-specific groups are treated like any others.
+- A candidate's address is unicast, so not in 0.0.0.0/8, 127.0.0.0/8 or 224.0.0.0/3. It has one priority for all of its ranges.
+- A set has up to 100 candidates, each with 1 to 100 ranges. A proposal has 1 to 250 changes in up to 512 KiB, and a title of 1 to 200 characters.
+- Every engineer sees every proposal. The admin is an engineer too, and can't be disabled.
+- A disabled engineer's sessions end at once. Their open proposals can still be approved.
+- A session lasts 30 days. There's no password reset, so the admin disables the account and adds another.
