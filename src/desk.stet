@@ -16,6 +16,11 @@ pub data Current is Json, Row { version: Int, candidate_set: AsText<CandidateSet
 pub type ChangeList = distinct List<Change>
 pub ChangeList is Json { is_saved = true }
 
+// The changes are stored as JSON, and are read back as they were.
+pub proof fn changes_read_back(list: ChangeList) {
+  claim json.try_decode<ChangeList>(json.encode(list)) == list
+}
+
 // A proposal keeps the whole set that it was drafted on, and the set that it would leave. Its
 // preview compares those two, so it reads the same before and after the approval.
 pub data Proposal is Row {

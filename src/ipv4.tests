@@ -24,3 +24,9 @@ test "a range of any length is written as it was read" {
   text = "224.0.0.0/{each(4..=32)}"
   expect Range.read(text).map(range => "{range}") == text
 }
+
+test "a run of groups that no prefix names isn't a range" {
+  expect not is_prefix(0xe000_0000, 0xe000_0002)
+  expect not is_prefix(0xe000_0001, 0xe000_0002)
+  expect not is_prefix(0xe000_0004, 0xe000_000b)
+}

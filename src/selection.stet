@@ -12,6 +12,11 @@ pub type MaskLength = Int where 0 <= it <= 32
 pub data CandidateSet { hash_mask_length: MaskLength = 30, candidates: List<Candidate> = [] }
 pub CandidateSet is Json
 
+// A set is stored as JSON, and is read back as it was.
+pub proof fn set_reads_back(set: CandidateSet) {
+  claim json.try_decode<CandidateSet>(json.encode(set)) == set
+}
+
 // ## The rule, in the words of the spec
 
 // Value(G, M, C) = (1103515245 * ((1103515245 * (G & M) + 12345) XOR C) + 12345) mod 2^31
