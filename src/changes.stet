@@ -43,21 +43,22 @@ pub fn applied_to(before: CandidateSet, changes: [Change]) -> CandidateSet {
 fn apply(edit set: CandidateSet, change: Change) {
   match change {
     :add(Addition { address, priority, ranges }) => {
-      if set.candidates.any(other => other.address == address) { fail Problem.already_candidate }
+      if set.find(address) is not none { fail Problem.already_candidate }
       if set.candidates.size >= max_candidates { fail Problem.set_is_full }
-      set.candidates.push(Candidate { address, priority, ranges })
+      set.put(Candidate { address, priority, ranges })
     }
     :update(update) => {
-      edit candidate = set.candidates[position_of(set, update.address)]
-      if update.priority is some(priority) { candidate.priority = priority }
-      if update.ranges is some(ranges) { candidate.ranges = ranges }
+      was = set.find(update.address) else fail Problem.not_a_candidate
+      set.put(Candidate {
+        address: was.address,
+        priority: update.priority else was.priority,
+        ranges: update.ranges else was.ranges,
+      })
     }
-    :remove(removal) => _ = set.candidates.remove(position_of(set, removal.address))
+    :remove(removal) => {
+      if set.find(removal.address) is none { fail Problem.not_a_candidate }
+      set.remove(removal.address)
+    }
     :set_hash_mask(mask) => set.hash_mask_length = mask.length
   }
-}
-
-fn position_of(set: CandidateSet, address: Address) -> Int {
-  set.candidates.find_where(candidate => candidate.address == address)
-    else fail Problem.not_a_candidate
 }

@@ -1,7 +1,7 @@
-import ./samples { candidate }
+import ./samples { candidate, set_of }
 
 fn two_candidates() -> CandidateSet {
-  CandidateSet { candidates: [candidate("10.0.0.1", 10), candidate("10.0.0.2", 20)] }
+  set_of([candidate("10.0.0.1", 10), candidate("10.0.0.2", 20)])
 }
 
 fn after(changes: [Str]) -> CandidateSet {
@@ -14,7 +14,7 @@ test "an update changes only what it names" {
   expect after([`{"action":"update","address":"10.0.0.1","ranges":["239.0.0.0/8"]}`]).candidates
     == [candidate("10.0.0.1", 10, ["239.0.0.0/8"]), candidate("10.0.0.2", 20)]
   expect after([`{"action":"set_hash_mask","length":0}`])
-    == CandidateSet { ..two_candidates(), hash_mask_length: 0 }
+    == set_of(two_candidates().candidates, hash_mask_length: 0)
 }
 
 test "changes are made in order" {
@@ -36,8 +36,11 @@ test "a set holds up to 100 candidates" {
     Change.add(Addition { address, priority, ranges })
   })
 
-  expect applied_to(CandidateSet {}, additions[..100]).candidates.size == 100
-  expect applied_to(CandidateSet {}, additions) fails Refusal { index: 100, problem: :set_is_full }
+  expect applied_to(CandidateSet.empty(), additions[..100]).candidates.size == 100
+  expect applied_to(CandidateSet.empty(), additions) fails Refusal {
+    index: 100,
+    problem: :set_is_full,
+  }
 }
 
 test "a change that no router could take isn't read" {

@@ -129,7 +129,7 @@ fn update(
   change: pure fn(edit Desk, Str) fails error.Error,
 ) -> Desk {
   unloaded = Desk {
-    current: Current { version: 0, candidate_set: AsText(CandidateSet {}) },
+    current: Current { version: 0, candidate_set: AsText(CandidateSet.empty()) },
     proposal: none,
   }
 

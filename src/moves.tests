@@ -1,5 +1,5 @@
 import ./ipv4 { all_groups }
-import ./samples { address, candidate, group, range }
+import ./samples { address, candidate, group, range, set_of }
 import ./selection { Candidate }
 
 fn describe(move: Move) -> Text {
@@ -8,8 +8,8 @@ fn describe(move: Move) -> Text {
   "{first}-{last} {rps.join(" > ")}"
 }
 
-fn moves_between(take before: List<Candidate>, take after: List<Candidate>) -> List<Text> {
-  (old_set, new_set) = (CandidateSet { candidates: before }, CandidateSet { candidates: after })
+fn moves_between(before: [Candidate], after: [Candidate]) -> List<Text> {
+  (old_set, new_set) = (set_of(before), set_of(after))
   page = find(old_set, new_set, all_groups.first, all_groups.last, Limits { moves: 100 })
   expect page.next is none
   page.moves.map(describe)
@@ -41,7 +41,7 @@ test "a tie that the change leaves alone is skipped without hashing its groups" 
 
 test "a search that finds nothing stops when its work runs out" {
   (high, low) = (candidate("138.0.0.1", 1), candidate("10.0.0.1", 1))
-  (before, after) = (CandidateSet { candidates: [high] }, CandidateSet { candidates: [high, low] })
+  (before, after) = (set_of([high]), set_of([high, low]))
   page = find(before, after, all_groups.first, all_groups.last, Limits { moves: 1, work: 30 })
   expect page == Page { moves: [], next: group("224.0.0.40") }
 }
@@ -73,7 +73,7 @@ fn DrawnSet.build(self) -> CandidateSet {
     }
   }
 
-  CandidateSet { hash_mask_length: 32 - @ignored_bits, candidates }
+  set_of(candidates, hash_mask_length: 32 - @ignored_bits)
 }
 
 test "pages of any size add up to a comparison of each group" (

@@ -1,6 +1,6 @@
 // Builds values for the tests from the way that they're written.
 import ./ipv4 { Address, Group, Range }
-import ./selection { Candidate }
+import ./selection { Candidate, CandidateSet, MaskLength }
 
 pub fn address(text: Str) -> Address { Address.read(text) else panic("not an address") }
 
@@ -10,4 +10,11 @@ pub fn range(text: Str) -> Range { Range.read(text) else panic("not a range") }
 
 pub fn candidate(at: Str, priority: u8, ranges: [Str] = ["224.0.0.0/4"]) -> Candidate {
   Candidate { address: address(at), priority, ranges: ranges.map(text => range(text)) }
+}
+
+pub fn set_of(candidates: [Candidate], hash_mask_length: MaskLength = 30) -> CandidateSet {
+  var set = CandidateSet.empty()
+  set.hash_mask_length = hash_mask_length
+  for each_candidate in candidates { set.put(each_candidate) }
+  set
 }

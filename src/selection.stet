@@ -9,12 +9,44 @@ pub data Candidate { address: Address, priority: u8, ranges: List<Range> }
 
 pub type MaskLength = Int where 0 <= it <= 32
 
-pub data CandidateSet { hash_mask_length: MaskLength = 30, candidates: List<Candidate> = [] }
+pub type CandidateSet {
+  pub hash_mask_length: MaskLength = 30,
+  pub readonly candidates: List<Candidate> = [],
+}
+  // No address is listed twice. If one were, a change to it would leave its other entry in force.
+  // allow(slow-guard): a set has up to 100 candidates, and is only read from the database.
+  claim every at, candidate in @candidates {
+    every earlier in 0..at { @candidates[earlier].address != candidate.address }
+  }
+
+pub CandidateSet is Equal
 pub CandidateSet is Json
 
 // A set is stored as JSON, and is read back as it was.
 pub proof fn set_reads_back(set: CandidateSet) {
   claim json.try_decode<CandidateSet>(json.encode(set)) == set
+}
+
+// ## Editing a set
+
+pub fn CandidateSet.empty() -> CandidateSet { CandidateSet {} }
+
+pub fn CandidateSet.find(self, address: Address) -> read Candidate? {
+  @candidates.first_where(candidate => candidate.address == address)
+}
+
+// Replaces the candidate that has this one's address, or else adds it at the end.
+pub fn CandidateSet.put(edit self, take candidate: Candidate) {
+  match @candidates.find_where(other => other.address == candidate.address) {
+    some(at) => @candidates[at] = candidate
+    none => @candidates.push(candidate)
+  }
+}
+
+pub fn CandidateSet.remove(edit self, address: Address) {
+  if @candidates.find_where(candidate => candidate.address == address) is some(at) {
+    _ = @candidates.remove(at)
+  }
 }
 
 // ## The rule, in the words of the spec

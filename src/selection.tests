@@ -43,3 +43,11 @@ test "at equal hash, the highest address wins in either order" {
   expect rp_of("239.1.1.1", [low, high]) == high.address
   expect rp_of("239.1.1.1", [high, low]) == high.address
 }
+
+test "a stored set that lists an address twice isn't read" {
+  entry = `{"address":"10.0.0.1","priority":1,"ranges":["224.0.0.0/4"]}`
+  for (other, is_read) in [("10.0.0.2", true), ("10.0.0.1", false)] {
+    text = "\{\"candidates\":[{entry},{entry.replace("10.0.0.1", other)}]}"
+    expect (json.try_decode<CandidateSet>(text) is not none) == is_read
+  }
+}
