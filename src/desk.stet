@@ -63,6 +63,12 @@ pub fn draft(edit tx: Tx, author: SignedIn<Text>, title: Str, wanted: [Change]) 
 }
 
 fn Desk.draft(edit self, author_id: Str, title: Str, wanted: [Change]) {
+  // Any changes that can be made are accepted, and are kept as they were sent.
+  claim succeeds == changes.can_all_be_made((old @current).candidate_set.value, wanted)
+  claim if succeeds {
+    @proposal is some(drafted) and drafted.title == title and drafted.changes.value.value == wanted
+  }
+
   if @proposal is not none { panic("a new id already has a proposal") }
 
   before = @current.candidate_set.value
@@ -158,6 +164,11 @@ fn keep_rules(edit desk: Desk, who: Str, change: pure fn(edit Desk, Str) fails e
   // A new proposal is by whoever drafts it, is against the current set, and isn't yet approved.
   claim if succeeds and (old desk).proposal is none and desk.proposal is some(drafted) {
     drafted.author_id == who and drafted.is_against(desk.current) and drafted.approver_id is none
+  }
+
+  // The changes that an approver reads are all that a proposal does.
+  claim if succeeds and (old desk).proposal is none and desk.proposal is some(drafted) {
+    changes.is_outcome(drafted.after.value, drafted.before.value, drafted.changes.value.value)
   }
 
   // A proposal is never edited or removed, so its preview stays true. An approval is final.

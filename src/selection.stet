@@ -32,11 +32,21 @@ pub proof fn set_reads_back(set: CandidateSet) {
 pub fn CandidateSet.empty() -> CandidateSet { CandidateSet {} }
 
 pub fn CandidateSet.find(self, address: Address) -> read Candidate? {
+  claim if result is some(found) { found.address == address and @candidates.has(found) }
+  claim every candidate in @candidates {
+    if candidate.address == address { result == candidate }
+  }
+
   @candidates.first_where(candidate => candidate.address == address)
 }
 
 // Replaces the candidate that has this one's address, or else adds it at the end.
 pub fn CandidateSet.put(edit self, take candidate: Candidate) {
+  claim every address: Address {
+    @find(address)
+      == if address == candidate.address { some(candidate) } else { (old self).find(address) }
+  }
+
   match @candidates.find_where(other => other.address == candidate.address) {
     some(at) => @candidates[at] = candidate
     none => @candidates.push(candidate)
@@ -44,6 +54,10 @@ pub fn CandidateSet.put(edit self, take candidate: Candidate) {
 }
 
 pub fn CandidateSet.remove(edit self, address: Address) {
+  claim every other: Address {
+    @find(other) == if other == address { none } else { (old self).find(other) }
+  }
+
   if @candidates.find_where(candidate => candidate.address == address) is some(at) {
     _ = @candidates.remove(at)
   }
