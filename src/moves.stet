@@ -54,6 +54,39 @@ spec fn lists_exactly(
     }
 }
 
+// The page is exact for the groups from `first` up to its `next`, which is further on, or else for
+// all of them up to `last`.
+pub spec fn Page.is_exact(
+  self,
+  before: CandidateSet,
+  after: CandidateSet,
+  first: Int,
+  last: Int,
+) -> Bool {
+  if @next is some(next) {
+    first < next <= last and lists_exactly(@moves, before, after, first, next)
+  } else {
+    lists_exactly(@moves, before, after, first, last + 1)
+  }
+}
+
+// A page that starts at the `next` of the one before makes one exact page with it. So however many
+// are joined in that way, no group is lost or repeated at a seam.
+pub proof fn pages_join(
+  earlier: Page,
+  later: Page,
+  joined: Page,
+  before: CandidateSet,
+  after: CandidateSet,
+  first: Group,
+  last: Group,
+) {
+  require earlier.is_exact(before, after, first, last)
+  require earlier.next is some(seam) and later.is_exact(before, after, seam, last)
+  require joined.moves == earlier.moves + later.moves and joined.next == later.next
+  claim joined.is_exact(before, after, first, last)
+}
+
 // ## Finding them
 
 // Returns the first page of moves among the groups from `first` to `last`. Neighbors that make the
@@ -66,11 +99,7 @@ pub fn find(
   limits: Limits,
 ) -> Page {
   require first <= last
-  claim if result.next is some(next) {
-    first < next <= last and lists_exactly(result.moves, before, after, first, next)
-  } else {
-    lists_exactly(result.moves, before, after, first, last + 1)
-  }
+  claim result.is_exact(before, after, first, last)
 
   range_count = count_ranges(before) + count_ranges(after)
   var moves = List<Move>(), at: u32 = first, work = 0

@@ -42,6 +42,7 @@ type PageSize = Int where 1 <= it <= max_page_size
 
 fn Comparison.page(self, first: Group, last: Group, size: PageSize) -> moves.Page {
   require first <= last
+  claim result.is_exact(@before.value, @after.value, first, last)
 
   moves.find(@before.value, @after.value, first, last, Limits { moves: size })
 }
@@ -74,15 +75,45 @@ fn Wanted.first_group(self) -> Group? {
 data Preview { base_version: Int, moves: List<ShownMove>, next: Address? }
 Preview is Json { writes_null = true }
 
-fn preview(engineer: SignedIn<Text>, request: Request, id: Int, wanted: Wanted) -> Preview {
-  first = error.check_field("from", wanted.first_group(), "must be one of the groups asked for")
-  comparison = load(engineer, id)
-  page = request.compute(() => comparison.page(first, wanted.groups.last, wanted.limit))
+spec fn Preview.shows(self, page: moves.Page) -> Bool {
+  @next?.bits == page.next and @moves.size == page.moves.size and every at, move in page.moves {
+    @moves[at].first_group.bits == move.first
+      and @moves[at].last_group.bits == move.last
+      and @moves[at].old_rp == move.old_rp
+      and @moves[at].new_rp == move.new_rp
+  }
+}
+
+fn Preview.of(base_version: Int, page: moves.Page) -> Preview {
+  claim result.base_version == base_version and result.shows(page)
+
   Preview {
-    base_version: comparison.base_version,
+    base_version,
     moves: page.moves.map(ShownMove.of),
     next: page.next.map(bits => Address { bits }),
   }
+}
+
+fn preview(engineer: SignedIn<Text>, request: Request, id: Int, wanted: Wanted) -> Preview {
+  // The reply is an exact page of this proposal's moves, for the groups that were asked for.
+  spec start = wanted.from?.bits else wanted.groups.first
+  claim if succeeds {
+    any load(_, loaded_id) returned loaded {
+      loaded_id == id and result.base_version == loaded.base_version and any page: moves.Page {
+        result.shows(page)
+          and page.is_exact(loaded.before.value, loaded.after.value, start, wanted.groups.last)
+      }
+    }
+  }
+
+  // A `from` is refused just when it's outside those groups, so every page's `next` is accepted.
+  claim (load called) == (wanted.groups.first <= start <= wanted.groups.last)
+
+  first = error.check_field("from", wanted.first_group(), "must be one of the groups asked for")
+  comparison = load(engineer, id)
+  page = request.compute(() => comparison.page(first, wanted.groups.last, wanted.limit))
+  prove any Comparison.page(_, _, _, _) returned found { found == page }
+  Preview.of(comparison.base_version, page)
 }
 
 data Within is http.Query { groups: Range = ipv4.all_groups }
