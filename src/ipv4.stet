@@ -3,7 +3,7 @@ import addr
 
 pub data Address { bits: u32 }
 
-spec fn dotted(bits: u32) -> List<u8> { addr.text_of(:v4(bits)) }
+pub spec fn dotted(bits: u32) -> List<u8> { addr.text_of(:v4(bits)) }
 
 pub Address is Shown, FromText {
   misfit = "must be an IPv4 address, such as 10.0.0.1"

@@ -9,6 +9,7 @@ import server/sheets
 import server/verbs { Verbs }
 import ./desk
 import ./ipv4 { Address, Group, Range }
+import ./move_sheet
 import ./moves { Limits, Move }
 import ./selection { CandidateSet }
 
@@ -127,31 +128,75 @@ fn download(
   id: Int,
   within: Within,
 ) {
-  out.send_with(sheets.download("proposal-{id}-moves.csv", csv.Writer.for_programs(',')), to => {
-    to.add("first_group,last_group,old_rp,new_rp\r\n")
-    var next: Group? = within.groups.first
-    while next is some(first) {
-      // A stream's CPU limit starts again at each query. Without one for each page, a long search
-      // that found nothing to send would be stopped.
-      comparison = load(engineer, id)
-      (rows, rest) = request.compute(() => {
-        page = comparison.page(first, within.groups.last, max_page_size)
-        (csv_rows(page.moves), page.next)
-      })
+  // The file is this proposal's, for the groups that were asked for.
+  claim before send_file(_, _, comparison, groups) {
+    groups == within.groups and load(_, id) returned comparison
+  }
 
-      to.add(rows)
-      next = rest
-    }
+  out.send_with(sheets.download("proposal-{id}-moves.csv", csv.Writer.for_programs(',')), to => {
+    send_file(edit to, request, load(engineer, id), within.groups)
   })
 }
 
-fn csv_rows(found: [Move]) -> Text {
-  var sheet = csv.Writer.for_programs(',')
-  for move in found {
-    for bits in [move.first, move.last] { sheet.write_cell("{Address { bits }}") }
-    for rp in [move.old_rp, move.new_rp] { sheet.write_cell(rp.map(it => "{it}") else "none") }
-    sheet.end_row()
+fn send_file(edit to: http.BodyWriter, request: Request, comparison: Comparison, groups: Range) {
+  // The pages start at the first group, each goes on where the last stopped, and they reach the
+  // end.
+  claim before send_page(_, _, compared, first, limit) {
+    compared == comparison
+      and limit == groups.last
+      and if send_page never called {
+        first == groups.first
+      } else {
+        last send_page returned some(seam) and first == seam
+      }
   }
 
-  sheet.take_text()
+  claim if succeeds { last send_page returned none and send_page never failed }
+
+  to.add(move_sheet.header)
+  var next: Group? = groups.first
+  while next is some(first) {
+    invariant send_page never failed
+    invariant if send_page never called {
+      next == groups.first
+    } else {
+      last send_page returned rest and rest == next
+    }
+
+    // A stream's CPU limit starts again at each query. Without one for each page, a long search
+    // that found nothing to send would be stopped.
+    _ = db.one<Int>("select 1")
+    next = send_page(edit to, request, comparison, first, groups.last)
+  }
+}
+
+// Sends the page that starts at `first`, and returns its `next`.
+fn send_page(
+  edit to: http.BodyWriter,
+  request: Request,
+  comparison: Comparison,
+  first: Group,
+  last: Group,
+) -> Group? {
+  require first <= last
+  claim http.BodyWriter.add.calls.size <= 1
+  claim if succeeds {
+    any page: moves.Page {
+      page.is_exact(comparison.before.value, comparison.after.value, first, last)
+        and result == page.next
+        and any http.BodyWriter.add(_, sent) returned _ { sent == move_sheet.spelled(page.moves) }
+    }
+  }
+
+  (rows, next) = request.compute(() => {
+    page = comparison.page(first, last, max_page_size)
+    (move_sheet.rows(page.moves), page.next)
+  })
+
+  prove any Comparison.page(_, _, _, _) returned page {
+    page.next == next and rows == move_sheet.spelled(page.moves)
+  }
+
+  to.add(rows)
+  next
 }

@@ -1,0 +1,47 @@
+// Writes moves as the rows of a CSV file.
+import csv
+import ./ipv4 { Address, dotted }
+import ./moves { Move }
+
+pub const header: Str = "first_group,last_group,old_rp,new_rp\r\n"
+
+pub spec fn spelled(found: [Move]) -> [u8] { found.flat_map(move => row_of(move)) }
+
+spec fn row_of(move: Move) -> [u8] {
+  groups = dotted(move.first) + "," + dotted(move.last)
+  groups + "," + cell_of(move.old_rp) + "," + cell_of(move.new_rp) + "\r\n"
+}
+
+spec fn cell_of(rp: Address?) -> [u8] {
+  if rp is some(address) { dotted(address.bits) } else { "none" }
+}
+
+pub fn rows(found: [Move]) -> Text {
+  claim result == spelled(found)
+
+  var sheet = csv.Writer.for_programs(',')
+  for done, move in found {
+    invariant sheet.pending_text() == spelled(found[..done])
+    invariant not sheet.escapes_formulas()
+      and sheet.separator_byte() == ','
+      and sheet.row_ending() == :crlf
+
+    (first, last) = (Address { bits: move.first }, Address { bits: move.last })
+    cells = [cell(first), cell(last), cell(move.old_rp), cell(move.new_rp)]
+    prove csv.format_row(cells, 4, ',') + "\r\n" == row_of(move) by {
+      unfold csv.format_row(cells, 4, ',') 5
+    }
+
+    sheet.write_row(cells)
+  }
+
+  sheet.take_text()
+}
+
+fn cell(address: Address?) -> Text {
+  claim result == cell_of(address) and not csv.needs_quotes(result, false, ',')
+
+  known = address else return "none"
+  prove every byte in dotted(known.bits) { byte == '.' or '0' <= byte <= '9' }
+  "{known}"
+}
