@@ -1,6 +1,7 @@
 // The tables, and how accounts are kept.
 import server/db
 import server/db_group
+import server/db_rules
 import server/idempotency_sql
 import server/members_sql
 import server/session_sql
@@ -53,6 +54,18 @@ pub Migrations is db.Schema {
           add constraint approver_is_not_author check (approver_id <> author_id);
         create unique index one_approval_per_version on proposal (base_version)
           where approver_id is not null
+        """,
+    ),
+
+    // A proposal's status goes by the version, so not even another program may change the set
+    // without it.
+    db_rules.on_update(
+      "set_changes_by_approval",
+      "current_set",
+      """
+        (new.version = old.version and new.candidate_set = old.candidate_set)
+        or (new.version = old.version + 1 and exists (
+          select 1 from proposal where base_version = old.version and approver_id is not null))
         """,
     ),
   ]

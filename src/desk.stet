@@ -34,10 +34,19 @@ pub data Proposal is Row {
   approved_at: Moment? = none,
 }
 
-// Comparing versions too means that a proposal stays stale if the set changes and then changes
-// back.
-fn Proposal.is_against(self, set: Current) -> Bool {
+spec fn Proposal.is_against(self, set: Current) -> Bool {
   @base_version == set.version and @before == set.candidate_set
+}
+
+// A stale proposal is one that can no longer be approved, because another was approved first.
+pub type Status = open | approved | stale
+pub Status is Json
+
+// Both what's shown and what's approved go by this. Comparing versions means that a proposal stays
+// stale if the set changes and then changes back.
+pub fn status_of(approver_id: Text?, base_version: Int, current_version: Int) -> Status {
+  if approver_id is not none { return :approved }
+  if base_version == current_version { :open } else { :stale }
 }
 
 // ## Reading
@@ -106,8 +115,19 @@ fn Desk.approve(edit self, approver_id: Str, now: Moment) {
     @proposal is some(approved) and approved.approver_id is not none
   }
 
+  // A proposal's status says how a second engineer's approval ends. The database sees to it that
+  // the set never changes without its version.
+  claim if old @proposal is some(waiting) and waiting.author_id != approver_id {
+    match status_of(waiting.approver_id, waiting.base_version, (old @current).version) {
+      :open => succeeds or waiting.before != (old @current).candidate_set
+      :approved => fails error.Error { code: "already_approved", .. }
+      :stale => fails error.Error { code: "stale", .. }
+    }
+  }
+
   edit proposal = @proposal else fail error.not_found()
-  if proposal.approver_id is not none {
+  status = status_of(proposal.approver_id, proposal.base_version, @current.version)
+  if status is :approved {
     fail error.conflict("This proposal has already been approved.", code: "already_approved")
   }
 
@@ -115,7 +135,7 @@ fn Desk.approve(edit self, approver_id: Str, now: Moment) {
     fail error.new(403, "Another engineer has to approve your proposal.", code: "own_proposal")
   }
 
-  if not proposal.is_against(@current) {
+  if status is :stale or proposal.before != @current.candidate_set {
     fail error.conflict(
       "The candidate set has changed since this proposal was drafted. Draft it again.",
       code: "stale",

@@ -252,6 +252,29 @@ test "the database itself refuses a self-approval, and two approvals against one
   })
 }
 
+fn is_refused_by_rule(rule: Str, write: fn() -> Int fails error.Error) -> Bool {
+  _ = write() catch failure { return "{failure.reason}" == "it broke the rule {rule}" }
+  false
+}
+
+test "the database itself refuses a change to the set without an approval and a new version" {
+  with_server(() => {
+    (ann, bo) = two_engineers()
+    proposal = draft(ann, [add("10.0.0.1", 10)])
+    with db.Pool = db.new_pool(), db.Db = test_db.of_scene() {
+      expect is_refused_by_rule("set_changes_by_approval", () => {
+        db.execute("update current_set set candidate_set = (select after from proposal)")
+      })
+
+      expect is_refused_by_rule("set_changes_by_approval", () => {
+        db.execute("update current_set set version = 1")
+      })
+    }
+
+    expect bo.get(proposal).text_at("status") == "open" and approve(bo, proposal).status() == 200
+  })
+}
+
 // ## Previews
 
 // Returns a proposal that ties a second RP with the only one, for every group.

@@ -10,7 +10,7 @@ import server/owned
 import server/row
 import server/verbs { Verbs }
 import ./changes { Change }
-import ./desk { ChangeList, Current }
+import ./desk { ChangeList, Current, Status }
 import ./selection { CandidateSet }
 
 pub fn add_routes(edit router: http.Router<Text>) {
@@ -43,11 +43,19 @@ fn approve(approver: SignedIn<Text>, edit tx: Tx, id: Int) -> Approved {
   Approved { version: desk.approve(edit tx, approver, id).version }
 }
 
-// A stale proposal is one that can no longer be approved, because another was approved first.
-type Status = open | approved | stale
-Status is Json, Row
+data Summary is Row {
+  id: Int,
+  title: Text,
+  author: Text,
+  drafted_at: Moment,
+  base_version: Int,
+  current_version: Int,
+  approver_id: Text?,
+  approver: Text?,
+  approved_at: Moment?,
+}
 
-data Summary is Json, Row {
+data ShownSummary is Json {
   id: Int,
   title: Text,
   author: Text,
@@ -58,23 +66,33 @@ data Summary is Json, Row {
   approved_at: Moment?,
 }
 
+fn ShownSummary.of(summary: Summary) -> ShownSummary {
+  ShownSummary {
+    id: summary.id,
+    title: summary.title,
+    author: summary.author,
+    drafted_at: summary.drafted_at,
+    base_version: summary.base_version,
+    status: desk.status_of(summary.approver_id, summary.base_version, summary.current_version),
+    approver: summary.approver,
+    approved_at: summary.approved_at,
+  }
+}
+
 fn summaries(engineer: SignedIn<Text>) -> sql.Rows<Summary> {
   """
     select proposal.id, title, author.name as author, drafted_at, base_version,
-      approver.name as approver, approved_at,
-      case
-        when approver_id is not null then 'approved'
-        when base_version = (select version from {desk.current(engineer)}) then 'open'
-        else 'stale'
-      end as status
+      (select version from {desk.current(engineer)}) as current_version,
+      approver_id, approver.name as approver, approved_at
     from {desk.proposals(engineer)}
     join {members_sql.member_names()} author on author.id = proposal.author_id
     left join {members_sql.member_names()} approver on approver.id = proposal.approver_id
     """
 }
 
-fn list(engineer: SignedIn<Text>, paging: owned.Wanted<100>) -> Page<Summary> {
-  db.page<Summary>(summaries(engineer), "id desc", paging.page())
+fn list(engineer: SignedIn<Text>, paging: owned.Wanted<100>) -> Page<ShownSummary> {
+  page = db.page<Summary>(summaries(engineer), "id desc", paging.page())
+  Page { items: page.items.map(ShownSummary.of), next: page.next }
 }
 
 data Contents is Row {
@@ -83,7 +101,7 @@ data Contents is Row {
   after: AsText<CandidateSet>,
 }
 
-data Detail is Json { summary: format.Flat<Summary>, contents: format.Flat<Contents> }
+data Detail is Json { summary: format.Flat<ShownSummary>, contents: format.Flat<Contents> }
 
 fn show(engineer: SignedIn<Text>, edit tx: Tx, id: Int) -> Detail {
   summary = error.found(tx.find<Summary>(summaries(engineer), id))
@@ -92,5 +110,5 @@ fn show(engineer: SignedIn<Text>, edit tx: Tx, id: Int) -> Detail {
       "select changes, before, after from {desk.proposals(engineer)} where id = {id}"
     )
   )
-  Detail { summary: format.Flat(summary), contents: format.Flat(contents) }
+  Detail { summary: format.Flat(ShownSummary.of(summary)), contents: format.Flat(contents) }
 }
