@@ -29,6 +29,11 @@ claim never uses Db.write except [
   members.new_password,
 ]
 
+// Every route but these two needs a session, including any that's added later.
+claim before http.Router.adds(_, route, _) {
+  route.entry is :credential | :staff or route.text == "POST /login" or route.text == "GET /healthz"
+}
+
 fn add_routes(edit router: http.Router<Text>) {
   engineers.add_routes(edit router)
   proposals.add_routes(edit router)

@@ -3,9 +3,11 @@ import error
 import json
 import keys { FakeKeys }
 import tasks
+import server/access_test { Customer }
 import server/db { Schema }
 import server/scenarios { Reply, TestClient, anonymous, as_user, kill, start }
 import server/test_db
+import server/two_worlds
 
 with scenarios
 
@@ -102,8 +104,8 @@ fn set_priority(address: Str, priority: Int) -> Text {
   json.object().put("action", "update").put("address", address).put("priority", priority).finish()
 }
 
-fn send_draft(author: TestClient, changes: [Text]) -> Reply {
-  author.post("/proposals", "\{\"title\":\"CHG-1\",\"changes\":[{changes.join(",")}]}")
+fn send_draft(author: TestClient, changes: [Text], title: Str = "CHG-1") -> Reply {
+  author.post("/proposals", "\{\"title\":\"{title}\",\"changes\":[{changes.join(",")}]}")
 }
 
 // Returns the new proposal's path.
@@ -394,5 +396,55 @@ test "nobody sees or changes anything without signing in, or after they're disab
       expect send_draft(outsider, [add("10.0.0.2", 10)]).status() == 401
       expect approve(outsider, proposal).status() == 401
     }
+  })
+}
+
+// Engineers share everything, so a "customer" is just a team of them. One has left.
+fn set_up_team(name: Str) -> Customer {
+  admin = signed_in("admin")
+  (author, approver) = (add_engineer(admin, "{name}1"), add_engineer(admin, "{name}2"))
+  departed = add_engineer(admin, "{name}3")
+  expect admin.post("/engineers/{name}3/disable", "").status() == 204
+
+  password = "secret of {name}4"
+  renewal = json.object().put("old_password", password).put("new_password", password).finish()
+  renewed = add_engineer(admin, "{name}4").post("/password", renewal)
+
+  address = "10.0.0.{name.size}"
+  expect approve(approver, draft(author, [add(address, 10, "239.0.0.0/24")])).status() == 200
+  changes = [
+    add("10.0.1.1", 10, "239.0.1.0/24"),
+    "\{\"action\":\"update\",\"address\":\"{address}\",\"ranges\":[\"239.0.2.0\",\"239.0.3.0\"]}",
+    `{"action":"remove","address":"10.0.1.1"}`,
+    `{"action":"set_hash_mask","length":28}`,
+  ]
+  expect send_draft(approver, changes, title: "For {name}").status() == 201
+
+  Customer {
+    people: [author, approver, as_user("{name}4").with_login(renewed)],
+    staff: [admin],
+    staff_only: ["/engineers/*"],
+    refused: [(departed, "/* except /login /healthz"), (anonymous(), "/* except /login /healthz")],
+    // `stamp` is the hash of the password.
+    never_sees: [([author, approver, admin], "select stamp from st_member")],
+  }
+}
+
+test "every route refuses outsiders, and none shows a password's hash" {
+  set_time_limit(5m)
+  access_test.run(with_server, set_up_team, [:shared("/*")], read_rows: test_db.rows)
+}
+
+test "an outsider can't tell that a proposal has been drafted or approved" {
+  set_time_limit(5m)
+  two_worlds.run(with_server, worlds => {
+    (ann, bo) = two_engineers()
+    admin = signed_in("admin")
+    expect admin.post("/engineers/bo/disable", "").status() == 204
+    _ = worlds.secretly(owner: ann, outsiders: [bo, anonymous()], () => {
+      approve(admin, draft(ann, [add("10.0.0.1", 10, "239.0.0.0/24")]))
+    })
+
+    worlds.also_get(["/proposals/1", "/proposals/1/preview", "/proposals/1/moves.csv"])
   })
 }
