@@ -218,6 +218,25 @@ test "of several approvals at once, only one is applied" {
   })
 }
 
+test "a draft that races an approval is wholly against the old set or the new one" {
+  with_server(() => {
+    (ann, bo) = two_engineers()
+    first = draft(ann, [add("10.0.0.1", 10)])
+    replies = simulate(only: [], () => tasks.map_index(2, at => {
+      if at == 0 { approve(bo, first) } else { send_draft(ann, [add("10.0.0.2", 10)]) }
+    }))
+
+    expect replies.map(reply => reply.status()) == [200, 201]
+
+    second = "/proposals/{replies[1].int_at("id")}"
+    shown = bo.get(second)
+    is_later = shown.int_at("base_version") == 1
+    expect shown.json_at("before")
+      == bo.get(first).json_at(if is_later { "after" } else { "before" })
+    expect approve(bo, second).status() == if is_later { 200 } else { 409 }
+  })
+}
+
 test "whatever fails, an approval is saved whole or not at all" {
   set_time_limit(5m)
   with_server(() => {
@@ -376,6 +395,92 @@ test "a download of several pages has the same moves as the preview" {
 
     expect expected.lines().size > 10_001
     expect bo.get("{proposal}/moves.csv?groups=239.0.0.0/14").body == expected
+  })
+}
+
+// ## Against a plain model
+
+type Engineer = ann | bo
+type Host = Int where 1 <= it <= 3
+
+// A draft makes 10.0.0.`host` the only candidate. `age` counts back from the newest proposal.
+type Action = draft(by: Engineer, host: Host) | approve(by: Engineer, age: u8) | crash
+type Actions = List<Action> where it.size <= 10
+
+data ModelProposal {
+  author: Engineer,
+  old_rp: Text,
+  new_rp: Text,
+  status: Text = "open",
+  path: Text,
+}
+
+fn expect_shown(client: TestClient, proposals: [ModelProposal]) {
+  listed = client.get("/proposals")
+  expect listed.int_at("items.size") == proposals.size
+  for age, proposal in proposals.reversed() {
+    expect listed.text_at("items.{age}.status") == proposal.status
+    expect client.get(proposal.path).text_at("status") == proposal.status
+
+    (old_rp, new_rp) = (proposal.old_rp, proposal.new_rp)
+    row = if old_rp == new_rp { "" } else { "224.0.0.0,239.255.255.255,{old_rp},{new_rp}\r\n" }
+    expect client.get("{proposal.path}/moves.csv").body == "{csv_header}{row}"
+    preview = client.get("{proposal.path}/preview")
+    expect preview.int_at("moves.size") == if old_rp == new_rp { 0 } else { 1 }
+    expect old_rp == new_rp or preview.text_at("moves.0.new_rp") == new_rp
+  }
+}
+
+test "each proposal keeps its own moves, and its status says what an approval does" (
+  actions: Actions,
+) {
+  set_time_limit(5m)
+  with_server(() => {
+    (ann, bo) = two_engineers()
+    clients = [ann, bo]
+    var proposals = List<ModelProposal>(), rp: Text = "none"
+    for action in actions {
+      match action {
+        :draft(author, host) => {
+          var changes: List<Text> = [add("10.0.0.{host}", 1)]
+          if rp != "none" {
+            changes.insert(0, json.object().put("action", "remove").put("address", rp).finish())
+          }
+
+          path = draft(clients[Int(author)], changes)
+          proposals.push(ModelProposal { author, old_rp: rp, new_rp: "10.0.0.{host}", path })
+        }
+        :approve(approver, age) => if not proposals.is_empty() {
+          at = proposals.size - 1 - Int(age) % proposals.size
+          chosen = proposals[at]
+          reply = approve(clients[Int(approver)], chosen.path)
+          if chosen.status == "approved" {
+            expect is_refused(reply, 409, "already_approved")
+          } else if chosen.author == approver {
+            expect is_refused(reply, 403, "own_proposal")
+          } else if chosen.status == "stale" {
+            expect is_refused(reply, 409, "stale")
+          } else {
+            expect reply.status() == 200
+            rp = chosen.new_rp
+            for edit other in proposals {
+              if other.status == "open" { other.status = "stale" }
+            }
+
+            proposals[at].status = "approved"
+          }
+        }
+        :crash => {
+          kill()
+          start([])
+        }
+      }
+
+      current = ann.get("/candidates")
+      expect current.int_at("version") == proposals.count(each_one => each_one.status == "approved")
+      expect rp == "none" or current.text_at("candidate_set.candidates.0.address") == rp
+      expect_shown(bo, proposals)
+    }
   })
 }
 
