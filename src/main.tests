@@ -5,7 +5,8 @@ import keys { FakeKeys }
 import tasks
 import server/access_test { Customer }
 import server/db { Schema }
-import server/scenarios { Reply, TestClient, anonymous, as_user, kill, start }
+import server/request_search
+import server/scenarios { Reply, TestClient, anonymous, as_user, kill, set_peer, start, wait }
 import server/test_db
 import server/two_worlds
 
@@ -67,6 +68,16 @@ test "a session outlasts a restart, and ends at logout" {
     start([])
     expect admin.post("/logout", "").status() == 204
     expect admin.post("/logout", "").status() == 401
+  })
+}
+
+test "a session lasts 30 days" {
+  with_server(() => {
+    admin = signed_in("admin")
+    wait(30 * 24h - 1h)
+    expect admin.get("/candidates").status() == 200
+    wait(2h)
+    expect admin.get("/candidates").status() == 401
   })
 }
 
@@ -152,6 +163,20 @@ test "a draft that can't be applied says why, and isn't saved" {
   })
 }
 
+test "a draft is accepted up to its limits, and no further" {
+  with_server(() => {
+    admin = signed_in("admin")
+    change = `{"action":"set_hash_mask","length":30}`
+    for (count, status) in [(250, 201), (251, 400)] {
+      expect send_draft(admin, List.filled_by(count, _ => "{change}")).status() == status
+    }
+
+    for (length, status) in [(0, 400), (200, 201), (201, 400)] {
+      expect send_draft(admin, [change], title: "é".repeat(length)).status() == status
+    }
+  })
+}
+
 test "a draft that's sent again after a lost reply is saved once" {
   with_server(() => {
     admin = signed_in("admin").with_header("idempotency-key", "k")
@@ -200,6 +225,15 @@ test "a proposal can't be approved once the set has changed, even if it changes 
     }
 
     expect bo.get("/candidates").json_at("candidate_set") == bo.get(late).json_at("before")
+  })
+}
+
+test "a proposal can be approved after its author is disabled" {
+  with_server(() => {
+    (ann, bo) = two_engineers()
+    proposal = draft(ann, [add("10.0.0.1", 10)])
+    expect signed_in("admin").post("/engineers/ann/disable", "").status() == 204
+    expect approve(bo, proposal).status() == 200 and bo.get(proposal).text_at("author") == "ann"
   })
 }
 
@@ -398,6 +432,17 @@ test "a download of several pages has the same moves as the preview" {
   })
 }
 
+test "a download that loses the database partway doesn't look whole" {
+  with_server(() => {
+    (ann, bo) = two_engineers()
+    file = bo.stream("{draft_tie(ann, bo)}/moves.csv?groups=239.0.0.0/11")
+    expect file.response.status() == 200
+    set_peer("sql", :down)
+    expect not file.read_for(5m).is_empty()
+    expect file.next(1s).end is :truncated
+  })
+}
+
 // ## Against a plain model
 
 type Engineer = ann | bo
@@ -552,4 +597,9 @@ test "an outsider can't tell that a proposal has been drafted or approved" {
 
     worlds.also_get(["/proposals/1", "/proposals/1/preview", "/proposals/1/moves.csv"])
   })
+}
+
+test "no request panics, breaks a rule of the database or gets a 500" (seed: request_search.Seed) {
+  set_time_limit(5m)
+  request_search.run(with_server, seed, set_up_team, requests: 150)
 }
