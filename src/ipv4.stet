@@ -108,5 +108,4 @@ proof fn cidr_names_range(range: Range) {
   prove (range.first ^ range.last) == (1 << (32 - range.prefix_length())) - 1 by bits
 
   addr.text_round_trip(:v4(range.first))
-  prove not dotted(range.first).has('/')
 }

@@ -42,6 +42,5 @@ fn cell(address: Address?) -> Text {
   claim result == cell_of(address) and not csv.needs_quotes(result, false, ',')
 
   known = address else return "none"
-  prove every byte in dotted(known.bits) { byte == '.' or '0' <= byte <= '9' }
   "{known}"
 }

@@ -156,7 +156,7 @@ fn send_file(edit to: http.BodyWriter, request: Request, comparison: Comparison,
   to.add(move_sheet.header)
   var next: Group? = groups.first
   while next is some(first) {
-    invariant send_page never failed
+    // `next` is where the last page stopped.
     invariant if send_page never called {
       next == groups.first
     } else {

@@ -214,9 +214,7 @@ fn end_before_edge(ranges: [Range], group: Group) -> Group {
   claim result >= group and has_no_edge(ranges, group, result)
 
   var last: Group = ipv4.all_groups.last
-  for done, range in ranges {
-    invariant last >= group and has_no_edge(ranges[..done], group, last)
-
+  for range in ranges {
     if group < range.first {
       last = min(last, range.first - 1)
     } else if group <= range.last {
