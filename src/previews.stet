@@ -153,6 +153,13 @@ fn send_file(edit to: http.BodyWriter, request: Request, comparison: Comparison,
 
   claim if succeeds { last send_page returned none and send_page never failed }
 
+  // The header comes first, and the file has nothing but that and the pages.
+  claim before send_page(_, _, _, _, _) {
+    any http.BodyWriter.add(_, sent) returned _ { sent == move_sheet.header }
+  }
+
+  claim if succeeds { http.BodyWriter.add.calls.size == send_page.calls.size + 1 }
+
   to.add(move_sheet.header)
   var next: Group? = groups.first
   while next is some(first) {
