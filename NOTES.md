@@ -16,6 +16,9 @@
 5. An approval applies exactly what was previewed, and only if the candidate set is still the one that it was previewed against.
 6. The candidate set changes only when an engineer other than the author approves a proposal.
 7. Only an engineer who is signed in sees or changes anything.
+8. A proposal's `after` is its `before` with just its `changes` made.
+9. A set never lists an address twice, and is read back as it was stored.
+10. A proposal is shown as `open` exactly when a second engineer can approve it.
 
 ## Other rules that a user would notice
 - A proposal goes stale as soon as any other is approved, even if the set later changes back. It can't be edited, withdrawn or refreshed, so draft another.
