@@ -61,6 +61,18 @@ test "only the admin adds and disables engineers" {
   })
 }
 
+test "an engineer who is named by an email address can be disabled" {
+  with_server(() => {
+    admin = signed_in("admin")
+    for name in ["ann@example.com", "bo@noc"] {
+      engineer = add_engineer(admin, name)
+      expect admin.post("/engineers/{name}/disable", "").status() == 204
+      expect engineer.get("/candidates").status() == 401
+      expect log_in(name, "secret of {name}").status() == 403
+    }
+  })
+}
+
 test "a session outlasts a restart, and ends at logout" {
   with_server(() => {
     admin = signed_in("admin")
