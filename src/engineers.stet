@@ -53,6 +53,7 @@ fn add_engineer(_: Staff<Text>, new: NewEngineer) -> Response {
 
 // The account is kept, so that its proposals and approvals still have a name.
 fn disable(admin: Staff<Text>, name: Str) {
-  engineer = error.found(members_sql.by_name(name))
+  // `by_name` would miss a name with an @, which it takes for an unconfirmed email address.
+  engineer = error.found(members_sql.any_by_name(name))
   db.transaction(tx => members.disable(edit tx, engineer.id, members.as_staff(admin), accounts))
 }
