@@ -39,6 +39,13 @@ test "a tie that the change leaves alone is skipped without hashing its groups" 
   expect moves_between(tied, tied + [candidate("10.0.0.3", 2)]).is_empty()
 }
 
+test "a tied candidate that's removed and added again doesn't hold up the moves" {
+  (first, second) = (candidate("10.0.0.1", 1), candidate("10.0.0.2", 1))
+  newcomer = candidate("10.0.0.3", 0, ["239.1.1.0/30"])
+  expect moves_between([first, second], [second, first, newcomer])
+    == ["239.1.1.0-239.1.1.3 10.0.0.1 > 10.0.0.3"]
+}
+
 test "a search that finds nothing stops when its work runs out" {
   (high, low) = (candidate("138.0.0.1", 1), candidate("10.0.0.1", 1))
   (before, after) = (set_of([high]), set_of([high, low]))
