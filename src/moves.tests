@@ -1,3 +1,4 @@
+import random
 import ./ipv4 { all_groups }
 import ./samples { address, candidate, group, range, set_of }
 import ./selection { Candidate }
@@ -111,4 +112,31 @@ test "pages of any size add up to a comparison of each group" (
   }
 
   expect listed == expected
+}
+
+fn shuffled(set: CandidateSet, edit rng: random.Rng) -> CandidateSet {
+  var candidates = copy set.candidates
+  rng.shuffle(edit candidates)
+  set_of(candidates, set.hash_mask_length)
+}
+
+// The claims say that a page is exact as far as it goes, and this is about how far that is.
+test "the order of the candidates never changes a page, or where it ends" (
+  old_set: DrawnSet,
+  new_set: DrawnSet,
+  work: u8,
+  seed: u8,
+) {
+  before = old_set.build()
+  limits = Limits { moves: 64, work: Int(work) + 1 }
+  var rng = random.new(seed)
+  for after in [before, new_set.build()] {
+    expect find(
+      shuffled(before, edit rng),
+      shuffled(after, edit rng),
+      window,
+      all_groups.last,
+      limits,
+    ) == find(before, after, window, all_groups.last, limits)
+  }
 }
