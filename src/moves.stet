@@ -159,6 +159,17 @@ fn Contest.same_winner_until(self, group: Group) -> u32 {
   if @contenders.size <= 1 { u32.max_value() } else { selection.end_of_block(group, @mask_length) }
 }
 
+// Whether the two are sure to have the same winners. The contenders' order plays no part.
+fn Contest.is_same_as(self, other: Contest) -> Bool {
+  claim every group: Group {
+    if result { @winner(group) == other.winner(group) }
+  }
+
+  @contenders.all(address => other.contenders.has(address))
+    and other.contenders.all(address => @contenders.has(address))
+    and (@mask_length == other.mask_length or @contenders.size <= 1)
+}
+
 // A run of groups in which no candidate's range begins or ends.
 data Span { first: Group, last: Group, was: Contest, now: Contest, is_unchanged: Bool }
 
@@ -179,9 +190,7 @@ fn Span.starting_at(before: CandidateSet, after: CandidateSet, first: Group, lim
   last = min(limit, min(before.same_contenders_until(first), after.same_contenders_until(first)))
   was = Contest { contenders: before.contenders(first), mask_length: before.hash_mask_length }
   now = Contest { contenders: after.contenders(first), mask_length: after.hash_mask_length }
-  is_unchanged = was.contenders == now.contenders
-    and (was.mask_length == now.mask_length or was.contenders.size <= 1)
-  Span { first, last, was, now, is_unchanged }
+  Span { first, last, was, now, is_unchanged: was.is_same_as(now) }
 }
 
 // Returns a run of groups, starting at `first`, whose old RPs are the same, as are their new ones.
