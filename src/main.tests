@@ -444,14 +444,27 @@ test "a download of several pages has the same moves as the preview" {
   })
 }
 
+// The download is whole if it's left alone, and breaks off partway if `interrupt` is called.
+fn expect_broken_off(engineer: TestClient, proposal: Str, interrupt: concurrent fn()) {
+  path = "{proposal}/moves.csv?groups=239.0.0.0/11"
+  whole = engineer.get(path)
+  expect whole.status() == 200
+
+  (broken, _) = tasks.all(
+    () => engineer.get(path),
+    () => {
+      wait(50ms)
+      interrupt()
+    },
+  )
+  expect broken.end is :truncated
+  expect 0 < broken.body.size < whole.body.size and whole.body.starts_with(broken.body)
+}
+
 test "a download that loses the database partway doesn't look whole" {
   with_server(() => {
     (ann, bo) = two_engineers()
-    file = bo.stream("{draft_tie(ann, bo)}/moves.csv?groups=239.0.0.0/11")
-    expect file.response.status() == 200
-    set_peer("sql", :down)
-    expect not file.read_for(5m).is_empty()
-    expect file.next(1s).end is :truncated
+    expect_broken_off(bo, draft_tie(ann, bo), () => set_peer("sql", :down))
   })
 }
 
