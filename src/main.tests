@@ -468,6 +468,16 @@ test "a download that loses the database partway doesn't look whole" {
   })
 }
 
+test "a download breaks off when its engineer is disabled" {
+  with_server(() => {
+    (ann, bo) = two_engineers()
+    admin = signed_in("admin")
+    expect_broken_off(bo, draft_tie(ann, bo), () => {
+      expect admin.post("/engineers/bo/disable", "").status() == 204
+    })
+  })
+}
+
 // ## Against a plain model
 
 type Engineer = ann | bo
