@@ -195,6 +195,9 @@ fn send_page(
     }
   }
 
+  // No moves are sent to someone who has lost their session since the download began.
+  claim before http.BodyWriter.add(_, _) { last http.BodyWriter.still_signed_in returned :yes }
+
   (rows, next) = request.compute(() => {
     page = comparison.page(first, last, max_page_size)
     (move_sheet.rows(page.moves), page.next)
