@@ -170,9 +170,6 @@ fn send_file(edit to: http.BodyWriter, request: Request, comparison: Comparison,
       last send_page returned rest and rest == next
     }
 
-    // A stream's CPU limit starts again at each query. Without one for each page, a long search
-    // that found nothing to send would be stopped.
-    _ = db.one<Int>("select 1")
     next = send_page(edit to, request, comparison, first, groups.last)
   }
 }
@@ -207,6 +204,13 @@ fn send_page(
     page.next == next and rows == move_sheet.spelled(page.moves)
   }
 
-  to.add(rows)
+  // This check's query also restarts the stream's CPU limit, which would otherwise stop a long
+  // search that finds nothing to send.
+  match to.still_signed_in() {
+    :yes => to.add(rows)
+    :no => fail error.new(401)
+    :unknown => fail error.unavailable()
+  }
+
   next
 }
