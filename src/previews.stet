@@ -133,7 +133,14 @@ fn download(
     groups == within.groups and load(_, id) returned comparison
   }
 
+  // Nothing else writes to it.
+  claim never uses http.BodyWriter.add except [send_file]
+  claim never uses http.BodyWriter.add_now
+
   out.send_with(sheets.download("proposal-{id}-moves.csv", csv.Writer.for_programs(',')), to => {
+    // The response only ends well if the file was sent whole, and just once.
+    claim if succeeds { send_file returned _ and send_file.calls.size == 1 }
+
     send_file(edit to, request, load(engineer, id), within.groups)
   })
 }
