@@ -45,6 +45,9 @@ pub Status is Json
 // Both what's shown and what's approved go by this. Comparing versions means that a proposal stays
 // stale if the set changes and then changes back.
 pub fn status_of(approver_id: Text?, base_version: Int, current_version: Int) -> Status {
+  // Nobody is told that a change was applied when it wasn't, or that it wasn't when it was.
+  claim (result is :approved) == (approver_id is not none)
+
   if approver_id is not none { return :approved }
   if base_version == current_version { :open } else { :stale }
 }
