@@ -213,7 +213,7 @@ test "a second engineer's approval applies a proposal, once" {
     expect is_refused(approve(ann, proposal), 403, "own_proposal")
     expect ann.get(proposal).text_at("status") == "open"
 
-    expect approve(bo, proposal).int_at("version") == 1
+    expect approve(bo, proposal).body == `{"version":1}`
     shown = ann.get(proposal)
     expect shown.text_at("status") == "approved" and shown.text_at("approver") == "bo"
     expect shown.text_at("approved_at").starts_with("2027-03-01T09")
