@@ -1,14 +1,7 @@
 # Notes
 
 ## Open questions about the spec
-1. **Should a longer range win first?** The spec compares every candidate that covers a group by priority, hash and address, as RFC 2362 does, and the desk follows it. Routers that follow RFC 7761 first keep only the candidates with the longest matching range. Where ranges of different lengths overlap, those routers can choose another RP than the preview shows.
-2. **Which set is a proposal "previewed against", if a preview changes nothing?** A preview can't record that. So a proposal is tied to the candidate set that it was drafted on, every preview of it is against that set, and the approval checks that set. The desk can't tell whether anyone has read the preview, so a proposal that nobody previewed can be approved.
-3. **Which mask is a "mask change"?** It could be a group range's or the hash mask, so a proposal can change either. The hash mask starts at 30 bits, as the RFCs recommend.
-4. **Where do candidates come from?** The set starts empty, and proposals add and remove candidates too, so that no change skips the second engineer.
-5. **Who is an engineer?** If anyone could sign up, anyone could be their own second engineer. So an admin adds the accounts. The admin has to be trusted. They could add two for one person, and they choose each engineer's first password, so they can approve in that engineer's name until it's changed. The alternative is an invitation with which the engineer chooses their own.
-6. **IPv6?** The spec's 32-bit arithmetic is taken to mean IPv4 only.
-7. **What if the admin leaves, or their password is stolen?** Nobody can disable an admin. Starting the server with a new `ADMIN_NAME` adds a second one, but neither can disable the other. The alternative is to let a newer admin outrank the older.
-8. **Should a download say what it covers?** A file that's narrowed by `?groups=`, or is of a stale proposal, has the same name and header as any other, so whoever reads the change ticket can't tell. The alternative is to put the groups in its name, and refuse a stale one.
+None.
 
 ## Rules that must always hold
 1. A group that any candidate covers gets exactly one RP: the lowest priority, then the highest hash, then the highest address. The order of the candidates never matters.
@@ -21,16 +14,30 @@
 8. A proposal's `after` is its `before` with just its `changes` made.
 9. A set never lists an address twice, and is read back as it was stored.
 10. A proposal is shown as `open` exactly when a second engineer can approve it.
+11. A newly added admin can disable every earlier admin, and no earlier admin can disable them.
+12. A whole file named `proposal-ID-moves.csv` lists every move of that proposal, which was open or approved when the download began.
 
 ## Other rules that a user would notice
+- A longer range doesn't win first. Every candidate that covers a group is compared, as in RFC 2362, so routers that follow RFC 7761 can choose another RP where ranges of different lengths overlap.
+- Addresses and groups are IPv4 only.
+- The set starts empty. Proposals add and remove candidates too, so no change skips the second engineer.
+- A proposal can change a group range's mask or the hash mask, which starts at 30 bits.
+- A proposal is tied to the set that it was drafted on. Every preview is against that set, and the approval checks it. A proposal that nobody previewed can be approved.
 - A proposal goes stale as soon as any other is approved, even if the set later changes back. It can't be edited, withdrawn or refreshed, so draft another.
-- A stale or approved proposal can still be previewed and downloaded, against the set that it was drafted on. An open one can be downloaded before it's approved.
+- Any proposal can be previewed. An open one can be downloaded, and so can an approved one, however many were approved after it.
+- A stale proposal's download, narrowed or not, is refused with 409 `stale`, as a JSON error with no part of a file. One that's under way runs to its end if the proposal goes stale meanwhile.
+- A download that `?groups=` narrows is named `proposal-ID-moves-only-FIRST_LENGTH.csv`, from the prefix's first address and its length. With no `?groups=`, or with 224.0.0.0/4, it's `proposal-ID-moves.csv`.
 - A proposal's changes are made in order. Adding a candidate that exists, or updating or removing one that doesn't, refuses the whole draft. A proposal that moves no group is allowed.
 - A group that gains its first RP or loses its last is a move. The missing RP is null in JSON, and `none` in CSV.
 - Neighboring groups that make the same move share a row, so a row needn't be a prefix. A long run may be split where a page ends. The order of the candidates never changes a page.
 - A range is a prefix inside 224.0.0.0/4, and a bare address means /32. Link-local and source-specific groups are treated like any others.
 - A candidate's address is unicast, so not in 0.0.0.0/8, 127.0.0.0/8 or 224.0.0.0/3. It has one priority for all of its ranges.
 - A set has up to 100 candidates, each with 1 to 100 ranges. A proposal has 1 to 250 changes in up to 512 KiB, and a title of 1 to 200 characters.
-- Every engineer sees every proposal. The admin is an engineer too. A name may be an email address, but the desk sends no mail.
+- Every engineer sees every proposal. An admin is an engineer too. A name may be an email address, but the desk sends no mail.
+- Nobody can sign up, so an admin adds the accounts, and has to be trusted. They could add two for one person, and they choose each first password, so they can approve in that engineer's name until it's changed.
+- An admin may disable any ordinary engineer, and any admin who was added before them. Trying to disable themselves or a later admin gets 403 `outranked`, and changes nothing.
+- Admins from before the desk ranked them count as earlier than any who is added since, and can't disable each other.
+- Adding an admin takes nothing from an earlier one, and the accounts that a disabled admin added keep working.
+- Starting the server with an `ADMIN_NAME` that already has an account changes nothing: nobody is enabled again, made an admin or moved up.
 - A disabled engineer's sessions end at once, and a download that's under way breaks off at its next page. Their open proposals can still be approved.
-- A session lasts 30 days. There's no password reset, so the admin disables the account and adds another.
+- A session lasts 30 days. There's no password reset, so an admin disables the account and adds another.
