@@ -6,6 +6,8 @@ import sql { Row }
 import server/db { Tx }
 import server/db_group
 import server/http { SignedIn }
+import server/members { NewMember }
+import server/row
 import server/tables
 import ./changes { Change }
 import ./selection { CandidateSet }
@@ -61,6 +63,14 @@ Proposal is tables.Shared { name = "proposal" }
 pub fn current(_: SignedIn<Text>) -> sql.Rows<Current> { Current.rows().read_only() }
 
 pub fn proposals(_: SignedIn<Text>) -> sql.Rows<Proposal> { Proposal.rows().read_only() }
+
+// The highest role among the other accounts, disabled or not, or 0 if there are none. The library
+// has no way to read roles inside a transaction, and a checked statement can't name its table.
+pub fn highest_other_role(edit tx: Tx, added: NewMember) -> Int {
+  row.required(
+    tx.one<Int>(db.unchecked("select coalesce(max(role), 0) from st_member where id <> {added.id}"))
+  )
+}
 
 // ## Writing
 

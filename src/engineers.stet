@@ -1,4 +1,4 @@
-// Engineers' accounts and sessions. Only the admin adds accounts, because someone who could sign up
+// Engineers' accounts and sessions. Only an admin adds accounts, because someone who could sign up
 // twice could approve their own proposal.
 import error
 import json { Json }
@@ -9,8 +9,27 @@ import server/members
 import server/members_sql
 import server/verbs { Verbs }
 import ./database { accounts }
+import ./desk
 
-pub const admin_role = 1
+// An ordinary engineer's role is 0, and an admin's is at least this. An admin can only disable
+// someone whose role is lower than their own.
+pub const lowest_admin_role = 1
+
+// Adds the admin whom the settings name, above every account so far, unless that name has an
+// account already.
+pub fn add_admin() {
+  members.add_admin_from_env_with(
+    "ADMIN_NAME",
+    "ADMIN_PASSWORD",
+    accounts,
+    lowest_admin_role,
+    (tx, admin) => {
+      // This is read as the admin is added, so copies that start together can't make two equals.
+      highest = desk.highest_other_role(edit tx, admin)
+      members.set_role(edit tx, admin.id, highest + 1, members.allowed_by_app(), accounts)
+    },
+  )
+}
 
 pub fn add_routes(edit router: http.Router<Text>) {
   router.write("POST /logout", log_out)

@@ -2,6 +2,7 @@
 import error
 import json
 import keys { FakeKeys }
+import system { FakeEnv }
 import tasks
 import server/access_test { Customer }
 import server/db { Schema }
@@ -15,10 +16,12 @@ with scenarios
 // The test database accepts any client, so its password is empty.
 with Keys, KeyChecks = FakeKeys.with_keys([("DATABASE_URL", "".bytes)])
 
-fn with_server(scene: fn()) {
-  settings = ["ADMIN_NAME=admin", "ADMIN_PASSWORD=secret of admin"]
-  test_db.run(main, database.Migrations.steps, settings: settings, scene)
+fn with_first_admin(name: Str, scene: fn()) {
+  settings = ["ADMIN_NAME={name}", "ADMIN_PASSWORD=secret of {name}"]
+  test_db.run(main, database.Migrations.steps, settings: [settings[0], settings[1]], scene)
 }
+
+fn with_server(scene: fn()) { with_first_admin("admin", scene) }
 
 fn credentials(name: Str, password: Str) -> Text {
   json.object().put("name", name).put("password", password).finish()
@@ -104,6 +107,151 @@ test "a new password ends the old one and its sessions" {
     expect ann.post("/logout", "").status() == 401
     expect log_in("ann", "secret of ann").status() == 401
     expect log_in("ann", "only ann knows").status() == 200
+  })
+}
+
+// ## Replacing an admin
+
+fn restart_with_admin(name: Str) {
+  start(["ADMIN_NAME={name}", "ADMIN_PASSWORD=secret of {name}"])
+}
+
+fn disable(admin: TestClient, name: Str) -> Reply { admin.post("/engineers/{name}/disable", "") }
+
+fn is_refused(reply: Reply, status: Int, code: Str) -> Bool {
+  reply.status() == status and reply.text_at("code") == code
+}
+
+fn stored_accounts() -> List<List<Text?>> { test_db.rows("select * from st_member order by id") }
+
+test "a later admin locks out an earlier one, and a restart doesn't undo it" {
+  with_first_admin("ann", () => {
+    ann = signed_in("ann")
+    bo = add_engineer(ann, "bo")
+    restart_with_admin("dee")
+    dee = signed_in("dee")
+    accounts_before = stored_accounts()
+    expect is_refused(disable(ann, "dee"), 403, "outranked")
+    expect is_refused(disable(dee, "dee"), 403, "outranked")
+    expect stored_accounts() == accounts_before
+    _ = add_engineer(ann, "cy")
+
+    expect disable(dee, "ann").status() == 204
+    expect ann.get("/candidates").status() == 401
+    expect is_refused(log_in("ann", "secret of ann"), 403, "shut_out")
+    for name in ["bo", "cy"] { expect log_in(name, "secret of {name}").status() == 200 }
+
+    start(["ADMIN_NAME=ann", "ADMIN_PASSWORD=a new password"])
+    expect is_refused(log_in("ann", "secret of ann"), 403, "shut_out")
+    expect log_in("ann", "a new password").status() == 401
+    restart_with_admin("bo")
+    expect bo.post("/engineers", credentials("fay", "secret of fay")).status() == 403
+    _ = add_engineer(dee, "fay")
+
+    restart_with_admin("eve")
+    expect is_refused(disable(dee, "eve"), 403, "outranked")
+    expect disable(signed_in("eve"), "dee").status() == 204
+  })
+}
+
+test "starting with a name that has an account changes no account, however it's spelled" {
+  with_first_admin("ann", () => {
+    for name in ["bo", "cy@example.com"] { _ = add_engineer(signed_in("ann"), name) }
+    restart_with_admin("dee")
+    restart_with_admin("eve")
+    expect disable(signed_in("eve"), "dee").status() == 204
+
+    accounts_before = stored_accounts()
+    for name in ["ann", "ANN", "bo", "Bo", "cy@example.com", "dee", "DEE", "eve"] {
+      start(["ADMIN_NAME={name}", "ADMIN_PASSWORD=a new password"])
+      expect anonymous().get("/healthz").status() == 200
+      expect stored_accounts() == accounts_before
+    }
+  })
+}
+
+test "admins from before the ranking can't disable each other, and a new one can disable both" {
+  with_first_admin("ann", () => {
+    restart_with_admin("bo")
+    with db.Pool = db.new_pool(), db.Db = test_db.of_scene() {
+      // Earlier builds gave every admin this role.
+      expect db.execute("update st_member set role = 1") == 2
+    }
+
+    restart_with_admin("bo")
+    restart_with_admin("dee")
+    (ann, bo, dee) = (signed_in("ann"), signed_in("bo"), signed_in("dee"))
+    for (admin, name) in [(ann, "bo"), (bo, "ann"), (ann, "dee"), (bo, "dee")] {
+      expect is_refused(disable(admin, name), 403, "outranked")
+    }
+
+    _ = add_engineer(ann, "cy")
+    expect disable(bo, "cy").status() == 204
+    for name in ["ann", "bo"] { expect disable(dee, name).status() == 204 }
+  })
+}
+
+test "each of a line of admins can disable just those before them" {
+  with_server(() => {
+    // Neither the order of the names nor a disabled admin between them matters.
+    names = ["admin", "zed@example.com", "ann", "max"]
+    for name in names[1..] { restart_with_admin(name) }
+    admins = names.map(name => signed_in(name))
+    for at, admin in admins {
+      for name in names[at..] { expect is_refused(disable(admin, name), 403, "outranked") }
+    }
+
+    expect disable(admins[3], "ann").status() == 204
+    for at in [1, 3] {
+      for name in names[..at] { expect disable(admins[at], name).status() == 204 }
+    }
+
+    expect admins.map(admin => admin.get("/candidates").status()) == [401, 401, 401, 200]
+  })
+}
+
+test "two admins who disable each other at once leave just the later one" {
+  with_first_admin("ann", () => {
+    restart_with_admin("dee")
+    (ann, dee) = (signed_in("ann"), signed_in("dee"))
+    replies = simulate(only: [], () => tasks.map_index(2, at => {
+      if at == 0 { disable(ann, "dee") } else { disable(dee, "ann") }
+    }))
+
+    // Ann gets 401 if she has been disabled by then.
+    expect replies[0].status() == 401 or is_refused(replies[0], 403, "outranked")
+    expect replies[1].status() == 204
+    expect ann.get("/candidates").status() == 401 and dee.get("/candidates").status() == 200
+  })
+}
+
+// Does what another copy of the server does as it starts.
+fn start_copy_with_admin(name: Str) {
+  var env = FakeEnv.new()
+  env.vars["ADMIN_NAME"] = name
+  env.vars["ADMIN_PASSWORD"] = "secret of {name}"
+  with Env = env, db.Pool = db.new_pool(), db.Db = test_db.of_scene() { engineers.add_admin() }
+}
+
+test "copies that start together each add their admin once, and none is another's equal" {
+  with_server(() => {
+    names = ["ann", "bo", "cy", "ann"]
+    _ = simulate(
+      only: [],
+      () => tasks.map_index(names.size, at => start_copy_with_admin(names[at])),
+    )
+    expect test_db.rows("select role from st_member order by role") == [["1"], ["2"], ["3"], ["4"]]
+    expect test_db.rows("select name from st_member where role = 1") == [["admin"]]
+  })
+}
+
+test "whatever fails as an admin is added, they end up above the earlier one" {
+  set_time_limit(5m)
+  with_first_admin("ann", () => {
+    simulate(() => restart_with_admin("dee"))
+    restart_with_admin("dee")
+    expect is_refused(disable(signed_in("ann"), "dee"), 403, "outranked")
+    expect disable(signed_in("dee"), "ann").status() == 204
   })
 }
 
@@ -201,10 +349,6 @@ test "a draft that's sent again after a lost reply is saved once" {
 // ## Approvals
 
 fn approve(approver: TestClient, proposal: Str) -> Reply { approver.post("{proposal}/approve", "") }
-
-fn is_refused(reply: Reply, status: Int, code: Str) -> Bool {
-  reply.status() == status and reply.text_at("code") == code
-}
 
 test "a second engineer's approval applies a proposal, once" {
   with_server(() => {
