@@ -54,7 +54,7 @@ pub const all_groups: Range = Range { first: 0xe000_0000, last: 0xefff_ffff }
 
 pub fn Range.has(self, group: Group) -> Bool { @first <= group <= @last }
 
-fn Range.prefix_length(self) -> Int { (@first ^ @last).leading_zeros() }
+pub fn Range.prefix_length(self) -> Int { (@first ^ @last).leading_zeros() }
 
 spec fn cidr(range: Range) -> List<u8> {
   dotted(range.first) + "/" + signed_decimal(range.prefix_length())

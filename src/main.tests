@@ -567,6 +567,42 @@ test "the moves download as CSV" {
   })
 }
 
+fn expect_file(reply: Reply, name: Str, rows: Str) {
+  expect reply.status() == 200 and reply.body == "{csv_header}{rows}"
+  expect reply.header("content-disposition")
+    == "attachment; filename=\"{name}\"; filename*=UTF-8''{name}"
+}
+
+// Proposal 1 is approved, and proposal 2 moves 239.0.0.0/8 to its second RP.
+fn draft_move_of_239(ann: TestClient, bo: TestClient) {
+  as_deployed = draft(ann, [add("10.0.0.1", 10), add("10.0.0.2", 20, "239.0.0.0/8")])
+  expect approve(bo, as_deployed).status() == 200
+  expect draft(ann, [set_priority("10.0.0.2", 5)]) == "/proposals/2"
+}
+
+test "a download's name says which groups it covers" {
+  with_server(() => {
+    (ann, bo) = two_engineers()
+    draft_move_of_239(ann, bo)
+    every_move = "239.0.0.0,239.255.255.255,10.0.0.1,10.0.0.2\r\n"
+    one_move = "239.1.1.1,239.1.1.1,10.0.0.1,10.0.0.2\r\n"
+    cases = [
+      ("", "proposal-2-moves.csv", every_move),
+      ("?groups=224.0.0.0/4", "proposal-2-moves.csv", every_move),
+      ("?groups=232.0.0.0/8", "proposal-2-moves-only-232.0.0.0_8.csv", ""),
+      ("?groups=239.1.1.1", "proposal-2-moves-only-239.1.1.1_32.csv", one_move),
+      // These start or end where all of the groups do, and the second happens to have every move.
+      ("?groups=224.0.0.0/5", "proposal-2-moves-only-224.0.0.0_5.csv", ""),
+      ("?groups=232.0.0.0%2F5", "proposal-2-moves-only-232.0.0.0_5.csv", every_move),
+      // What narrows a preview's page doesn't narrow a file.
+      ("?from=239.1.1.1&limit=1", "proposal-2-moves.csv", every_move),
+    ]
+    for (query, name, rows) in cases {
+      expect_file(bo.get("/proposals/2/moves.csv{query}"), name, rows)
+    }
+  })
+}
+
 test "a download of several pages has the same moves as the preview" {
   with_server(() => {
     (ann, bo) = two_engineers()

@@ -1,7 +1,13 @@
-// Writes moves as the rows of a CSV file.
+// Names a CSV file of moves, and writes its rows.
 import csv
-import ./ipv4 { Address, dotted }
+import ./ipv4 { Address, Range, dotted }
 import ./moves { Move }
+
+// The name says so if any group is left out, since the rows alone would read as all that moves.
+pub fn file_name(id: Int, groups: Range) -> Text {
+  if groups == ipv4.all_groups { return "proposal-{id}-moves.csv" }
+  "proposal-{id}-moves-only-{Address { bits: groups.first }}_{groups.prefix_length()}.csv"
+}
 
 pub const header: Str = "first_group,last_group,old_rp,new_rp\r\n"
 

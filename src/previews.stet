@@ -137,7 +137,8 @@ fn download(
   claim never uses http.BodyWriter.add except [send_file]
   claim never uses http.BodyWriter.add_now
 
-  out.send_with(sheets.download("proposal-{id}-moves.csv", csv.Writer.for_programs(',')), to => {
+  name = move_sheet.file_name(id, within.groups)
+  out.send_with(sheets.download(name, csv.Writer.for_programs(',')), to => {
     // The response only ends well if the file was sent whole, and just once.
     claim if succeeds { send_file returned _ and send_file.calls.size == 1 }
 
