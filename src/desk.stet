@@ -44,14 +44,21 @@ spec fn Proposal.is_against(self, set: Current) -> Bool {
 pub type Status = open | approved | stale
 pub Status is Json
 
-// Both what's shown and what's approved go by this. Comparing versions means that a proposal stays
-// stale if the set changes and then changes back.
+// What's shown, approved and downloaded goes by this. Comparing versions means that a proposal
+// stays stale if the set changes and then changes back.
 pub fn status_of(approver_id: Text?, base_version: Int, current_version: Int) -> Status {
   // Nobody is told that a change was applied when it wasn't, or that it wasn't when it was.
   claim (result is :approved) == (approver_id is not none)
 
   if approver_id is not none { return :approved }
   if base_version == current_version { :open } else { :stale }
+}
+
+pub fn stale_error() -> error.Error {
+  error.conflict(
+    "The candidate set has changed since this proposal was drafted. Draft it again.",
+    code: "stale",
+  )
 }
 
 // ## Reading
@@ -148,12 +155,7 @@ fn Desk.approve(edit self, approver_id: Str, now: Moment) {
     fail error.new(403, "Another engineer has to approve your proposal.", code: "own_proposal")
   }
 
-  if status is :stale or proposal.before != @current.candidate_set {
-    fail error.conflict(
-      "The candidate set has changed since this proposal was drafted. Draft it again.",
-      code: "stale",
-    )
-  }
+  if status is :stale or proposal.before != @current.candidate_set { fail stale_error() }
 
   proposal.approver_id = approver_id
   proposal.approved_at = now

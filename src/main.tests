@@ -603,6 +603,65 @@ test "a download's name says which groups it covers" {
   })
 }
 
+// The refusal is an ordinary error, with nothing of a file about it.
+fn expect_no_stale_file(reply: Reply) {
+  expect is_refused(reply, 409, "stale")
+  expect reply.header("content-type").starts_with("application/json")
+  expect not reply.contains("attachment") and not reply.contains("first_group")
+}
+
+test "a stale proposal can be previewed but not downloaded, and an approved one still downloads" {
+  with_server(() => {
+    (ann, bo) = two_engineers()
+    draft_move_of_239(ann, bo)
+    expect approve(bo, draft(ann, [set_priority("10.0.0.1", 1)])).status() == 200
+    for query in ["", "?groups=239.0.0.0/8", "?groups=232.0.0.0/8"] {
+      expect_no_stale_file(bo.get("/proposals/2/moves.csv{query}"))
+    }
+
+    expect bo.call("HEAD", "/proposals/2/moves.csv", "").status() == 409
+    expect bo.get("/proposals/2/preview").json_at("moves")
+      == `[{"first_group":"239.0.0.0","last_group":"239.255.255.255","old_rp":"10.0.0.1","new_rp":"10.0.0.2"}]`
+
+    row = "224.0.0.0,239.255.255.255,none,10.0.0.1\r\n"
+    expect_file(bo.get("/proposals/1/moves.csv"), "proposal-1-moves.csv", row)
+  })
+}
+
+test "a download that races its proposal's approval is never taken for stale" {
+  with_server(() => {
+    (ann, bo) = two_engineers()
+    proposal = draft(ann, [add("10.0.0.1", 10)])
+    replies = simulate(only: [], () => tasks.map_index(2, at => {
+      if at == 0 { approve(bo, proposal) } else { ann.get("{proposal}/moves.csv") }
+    }))
+
+    expect replies[0].status() == 200
+    expect_file(replies[1], "proposal-1-moves.csv", "224.0.0.0,239.255.255.255,none,10.0.0.1\r\n")
+  })
+}
+
+test "a download that's under way runs to its end when its proposal goes stale" {
+  with_server(() => {
+    (ann, bo) = two_engineers()
+    path = "{draft_tie(ann, bo)}/moves.csv?groups=239.0.0.0/11"
+    rival = draft(ann, [set_priority("10.0.0.1", 1)])
+    whole = bo.get(path)
+
+    ((file, ended_at), approved_at) = tasks.all(
+      () => (bo.get(path), Clock.now()),
+      () => {
+        wait(50ms)
+        expect approve(bo, rival).status() == 200
+        Clock.now()
+      },
+    )
+    expect approved_at < ended_at
+    expect file.status() == 200 and file.body == whole.body
+    expect_no_stale_file(bo.get(path))
+  })
+}
+
 test "a download of several pages has the same moves as the preview" {
   with_server(() => {
     (ann, bo) = two_engineers()
@@ -684,10 +743,19 @@ fn expect_shown(client: TestClient, proposals: [ModelProposal]) {
 
     (old_rp, new_rp) = (proposal.old_rp, proposal.new_rp)
     row = if old_rp == new_rp { "" } else { "224.0.0.0,239.255.255.255,{old_rp},{new_rp}\r\n" }
-    expect client.get("{proposal.path}/moves.csv").body == "{csv_header}{row}"
+    file = client.get("{proposal.path}/moves.csv")
+    if proposal.status == "stale" {
+      expect_no_stale_file(file)
+    } else {
+      expect_file(file, "proposal-{proposals.size - age}-moves.csv", row)
+    }
+
     preview = client.get("{proposal.path}/preview")
     expect preview.int_at("moves.size") == if old_rp == new_rp { 0 } else { 1 }
     expect old_rp == new_rp or preview.text_at("moves.0.new_rp") == new_rp
+    expect old_rp == new_rp
+      or preview.json_at("moves.0.old_rp")
+        == if old_rp == "none" { "null" } else { json.quote(old_rp) }
   }
 }
 

@@ -26,16 +26,18 @@ pub fn add_routes(edit router: http.Router<Text>) {
 
 data Comparison is Row {
   base_version: Int,
+  current_version: Int,
+  approver_id: Text?,
   before: AsText<CandidateSet>,
   after: AsText<CandidateSet>,
 }
 
 fn load(engineer: SignedIn<Text>, id: Int) -> Comparison {
-  error.found(
-    db.one<Comparison>(
-      "select base_version, before, after from {desk.proposals(engineer)} where id = {id}"
-    )
-  )
+  error.found(db.one<Comparison>("""
+    select base_version, (select version from {desk.current(engineer)}) as current_version,
+      approver_id, before, after
+    from {desk.proposals(engineer)} where id = {id}
+    """))
 }
 
 const max_page_size = 10_000
@@ -137,12 +139,18 @@ fn download(
   claim never uses http.BodyWriter.add except [send_file]
   claim never uses http.BodyWriter.add_now
 
+  // The status is only read here, so a download that's under way outlasts another's approval.
+  loaded = load(engineer, id)
+  if desk.status_of(loaded.approver_id, loaded.base_version, loaded.current_version) is :stale {
+    fail desk.stale_error()
+  }
+
   name = move_sheet.file_name(id, within.groups)
   out.send_with(sheets.download(name, csv.Writer.for_programs(',')), to => {
     // The response only ends well if the file was sent whole, and just once.
     claim if succeeds { send_file returned _ and send_file.calls.size == 1 }
 
-    send_file(edit to, request, load(engineer, id), within.groups)
+    send_file(edit to, request, loaded, within.groups)
   })
 }
 
