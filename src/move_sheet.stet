@@ -1,10 +1,12 @@
 // Names a CSV file of moves, and writes its rows.
 import csv
-import ./ipv4 { Address, Range, dotted }
+import ./ipv4 { Address, Group, Range, dotted }
 import ./moves { Move }
 
 // The name says so if any group is left out, since the rows alone would read as all that moves.
 pub fn file_name(id: Int, groups: Range) -> Text {
+  claim (result == "proposal-{id}-moves.csv") == every group: Group { groups.has(group) }
+
   if groups == ipv4.all_groups { return "proposal-{id}-moves.csv" }
   "proposal-{id}-moves-only-{Address { bits: groups.first }}_{groups.prefix_length()}.csv"
 }

@@ -119,6 +119,11 @@ fn preview(engineer: SignedIn<Text>, request: Request, id: Int, wanted: Wanted) 
   Preview.of(comparison.base_version, page)
 }
 
+// Its moves never happened, and never can.
+spec fn Comparison.is_overtaken(self) -> Bool {
+  @approver_id is none and @base_version != @current_version
+}
+
 data Within is http.Query { groups: Range = ipv4.all_groups }
 
 // The file can have tens of millions of rows, so each page is sent as it's found. If that fails
@@ -133,6 +138,27 @@ fn download(
   // The file is this proposal's, for the groups that were asked for.
   claim before send_file(_, _, comparison, groups) {
     groups == within.groups and load(_, id) returned comparison
+  }
+
+  // It's named for this proposal and those groups.
+  claim before http.Stream.send_with(_, response, _) {
+    any sheets.download(named, _) returned file {
+      identical(file, response) and named == move_sheet.file_name(id, within.groups)
+    }
+  }
+
+  // It's begun exactly if the proposal is approved or open. Any other is refused as stale.
+  claim load.calls.size <= 1
+  claim before http.Stream.send_with(_, _, _) {
+    any load(_, _) returned proposal { not proposal.is_overtaken() }
+  }
+
+  claim after load(_, _) returned proposal {
+    proposal.is_overtaken() or http.Stream.send_with called
+  }
+
+  claim if any load(_, _) returned proposal { proposal.is_overtaken() } {
+    fails error.Error { status: 409, code: "stale", .. }
   }
 
   // Nothing else writes to it.
