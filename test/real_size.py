@@ -5,6 +5,7 @@ import os
 import random
 import subprocess
 import time
+import urllib.error
 import urllib.request
 from ipaddress import ip_address, ip_network
 
@@ -53,6 +54,7 @@ def check_download(token, proposal, groups):
     """Checks every group of a range against the model, and returns how many move."""
     listed = []
     with send(token, f"{proposal}/moves.csv?groups={groups}") as reply:
+        assert reply.headers.get_filename().endswith(f"-moves-only-{groups.replace('/', '_')}.csv")
         assert reply.readline() == HEADER
         for line in reply:
             first, last, old, new = line.decode().strip().split(",")
@@ -66,10 +68,12 @@ def check_download(token, proposal, groups):
     return len(listed)
 
 
-def read_whole_download(token, proposal):
+def read_whole_download(token, proposal, once_begun=lambda: None):
     """Returns the number of rows. A download that breaks off raises an error."""
     started, lines, size = time.time(), 0, 0
     with send(token, f"{proposal}/moves.csv") as reply:
+        assert reply.headers.get_filename() == f"proposal-{proposal.split('/')[-1]}-moves.csv"
+        once_begun()
         while chunk := reply.read(1 << 20):
             lines, size = lines + chunk.count(b"\n"), size + len(chunk)
     print(f"{proposal}: {lines - 1} rows, {size} bytes, {time.time() - started:.1f} s")
@@ -92,8 +96,14 @@ def two_tied_over_every_group(ann, bo):
     tie = draft(ann, [{"action": "update", "address": "10.0.0.2", "priority": 1}])
     assert check_download(bo, tie, "239.255.192.0/18") > 0
     assert len(call(bo, tie + "/preview?limit=10000")["moves"]) == 10_000
-    assert read_whole_download(bo, tie) > 10_000_000
-    start_again(ann, bo)
+
+    # The proposal goes stale with nearly all of the file still to come.
+    assert read_whole_download(bo, tie, once_begun=lambda: start_again(ann, bo)) > 10_000_000
+    try:
+        send(bo, tie + "/moves.csv")
+        raise AssertionError("a stale proposal was downloaded")
+    except urllib.error.HTTPError as refusal:
+        assert refusal.code == 409 and json.load(refusal)["code"] == "stale"
 
 
 def long_search_that_finds_nothing(ann, bo):
