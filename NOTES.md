@@ -6,16 +6,19 @@ None.
 ## Rules that must always hold
 1. A group that any candidate covers gets exactly one RP: the lowest priority, then the highest hash, then the highest address. The order of the candidates never matters.
 2. The hash is the bootstrap formula, with 32-bit wraparound, modulo 2^31.
-3. A preview lists every group that will move, with its true old and new RP, and no group that stays. The download lists the same.
+3. A preview lists every group that will move, with its true old and new RP, and no group that stays. `moves.csv` lists the same. Both cover groups that aren't in use.
 4. A preview changes nothing.
 5. An approval applies exactly what was previewed, and only if the candidate set is still the one that it was previewed against.
 6. The candidate set changes only when an engineer other than the author approves a proposal.
 7. Only an engineer who is signed in sees or changes anything.
 8. A proposal's `after` is its `before` with just its `changes` made.
 9. A set never lists an address twice, and is read back as it was stored.
-10. A proposal is shown as `open` exactly when a second engineer can approve it.
+10. A proposal is shown as `open` exactly when a second engineer can approve it, if they accept any outage that it causes.
 11. A newly added admin can disable every earlier admin, and no earlier admin can disable them.
 12. A whole file named `proposal-ID-moves.csv` lists every move of that proposal, which was open or approved when the download began.
+13. An impact report and its file count and list exactly the preview's moves among the groups in use, which are those in any service's ranges.
+14. No approval takes the last RP from a group in use unless the approver named each of its services, even if the list of services changes at that moment.
+15. An approved proposal's impact never changes.
 
 ## Other rules that a user would notice
 - A longer range doesn't win first. Every candidate that covers a group is compared, as in RFC 2362, so routers that follow RFC 7761 can choose another RP where ranges of different lengths overlap.
@@ -33,6 +36,16 @@ None.
 - A range is a prefix inside 224.0.0.0/4, and a bare address means /32. Link-local and source-specific groups are treated like any others.
 - A candidate's address is unicast, so not in 0.0.0.0/8, 127.0.0.0/8 or 224.0.0.0/3. It has one priority for all of its ranges.
 - A set has up to 100 candidates, each with 1 to 100 ranges. A proposal has 1 to 250 changes in up to 512 KiB, and a title of 1 to 200 characters.
+- Any engineer replaces the whole list of services, with no second engineer. That makes a new version even if nothing differs, and no proposal goes stale.
+- A list has up to 1,000 services in 512 KiB, each with 1 to 100 ranges, which may overlap. Their counts of groups add up to 262,144 at most, where a group counts once for each service that has it.
+- A service's name and owner have 1 to 100 characters, none a control character, and don't begin with a space (U+0020), `=`, `+`, `-` or `@`. Names are unique, and are compared and sorted by code point, so `TV` isn't `tv`, and comes before `feeds`.
+- A list that breaks a rule gets 400 whatever its `version`. The field is the later of two equal names, or `services` if there are too many groups. A list is shown in the order given, with a bare address as its /32.
+- An open or stale proposal's impact uses the current list, and an approved one's uses the list as it was at the approval. If that list is empty, the report and its file get 409 `no_services`.
+- The rules for downloading a stale proposal, or as a disabled engineer, apply to `impact.csv` too, and `stale` comes before `no_services`. A service's neighboring groups that make the same move always share a row there.
+- An impact report and its file answer within 10 seconds at the limits.
+- An approval is refused first for `already_approved`, `own_proposal` or `stale`, then with 400 for a body that can't be read or has an unknown field, then for `services_changed`, and last for `outage`. That names the first service by name that isn't accepted.
+- An approval's body may have 2 MiB, so that it can name every service however the names are escaped.
+- `accepted_outage` has just the services that lost an RP, whatever else the approver named. A proposal that isn't approved doesn't show it.
 - Every engineer sees every proposal. An admin is an engineer too. A name may be an email address, but the desk sends no mail.
 - Nobody can sign up, so an admin adds the accounts, and has to be trusted. They could add two for one person, and they choose each first password, so they can approve in that engineer's name until it's changed.
 - An admin may disable any ordinary engineer, and any admin who was added before them. Trying to disable themselves or a later admin gets 403 `outranked`, and changes nothing.
