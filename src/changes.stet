@@ -7,7 +7,7 @@ import ./selection { Candidate, CandidateSet, MaskLength }
 const max_candidates = 100
 
 type RpAddress = Address where it.is_unicast(), "must be a unicast address"
-type Ranges = List<Range> where 1 <= it.size <= 100, "must have 1 to 100 ranges"
+pub type Ranges = List<Range> where 1 <= it.size <= 100, "must have 1 to 100 ranges"
 
 pub type Change = add(Addition) | update(Update) | remove(Removal) | set_hash_mask(HashMask)
 pub Change is Json { tag = :member("action") }

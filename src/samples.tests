@@ -1,6 +1,7 @@
 // Builds values for the tests from the way that they're written.
 import ./ipv4 { Address, Group, Range }
 import ./selection { Candidate, CandidateSet, MaskLength }
+import ./services { Label, Service }
 
 pub fn address(text: Str) -> Address { Address.read(text) else panic("not an address") }
 
@@ -17,4 +18,12 @@ pub fn set_of(candidates: [Candidate], hash_mask_length: MaskLength = 30) -> Can
   set.hash_mask_length = hash_mask_length
   for each_candidate in candidates { set.put(each_candidate) }
   set
+}
+
+pub fn service(name: Str, ranges: [Str], owner: Str = "NOC") -> Service {
+  Service {
+    name: Label.of(copy name) else panic("not a name"),
+    owner: Label.of(copy owner) else panic("not an owner"),
+    ranges: ranges.map(text => range(text)),
+  }
 }

@@ -1,0 +1,36 @@
+// The services that use multicast groups, and the rules for a list of them.
+import error
+import json { Json }
+import ./changes { Ranges }
+import ./runs
+
+const max_groups = 262_144
+
+// A label is a cell of a CSV file, which a spreadsheet mustn't take for a formula.
+fn is_label(text: Str) -> Bool {
+  1 <= text.char_count() <= 100
+    and not text.has_controls()
+    and text.get(0) is not some(' ' | '=' | '+' | '-' | '@')
+}
+
+pub type Label = Text
+  where is_label(it),
+    "must have 1 to 100 characters, with no control character, and not begin with a space, =, +, - or @"
+
+pub data Service is Json { name: Label, owner: Label, ranges: Ranges }
+
+// Fails with 400 if a name is repeated, or there are too many groups.
+pub fn check(services: [Service]) {
+  for at, service in services {
+    if services[..at].any(earlier => earlier.name == service.name) {
+      fail error.with_field(
+        error.bad_request("is the name of an earlier service"),
+        "services[{at}].name",
+      )
+    }
+  }
+
+  if services.sum(service => runs.count_groups(service.ranges)) > max_groups {
+    fail error.with_field(error.bad_request("must have {max_groups} groups at most"), "services")
+  }
+}
