@@ -68,5 +68,16 @@ pub Migrations is db.Schema {
           select 1 from proposal where base_version = old.version and approver_id is not null))
         """,
     ),
+    db.step(
+      "create_current_services",
+      """
+        create table current_services (
+          is_only_row boolean primary key default true check (is_only_row),
+          services_version bigint not null,
+          services_author_id text references st_member,
+          services jsonb not null);
+        insert into current_services (services_version, services) values (0, '[]')
+        """,
+    ),
   ]
 }

@@ -1,5 +1,5 @@
-// The current candidate set and the proposals, as they're stored. Other modules can read them, but
-// every write goes through `update`, where the rules are proved.
+// The current candidate set, the list of services and the proposals, as they're stored. Other
+// modules can read them, but every write goes through `update`, where the rules are proved.
 import error
 import json { AsText, Json }
 import sql { Row }
@@ -11,6 +11,7 @@ import server/row
 import server/tables
 import ./changes { Change }
 import ./selection { CandidateSet }
+import ./services { Service }
 
 // `version` counts the proposals that have been applied.
 pub data Current is Json, Row { version: Int, candidate_set: AsText<CandidateSet> }
@@ -21,6 +22,16 @@ pub ChangeList is Json { is_saved = true }
 // The changes are stored as JSON, and are read back as they were.
 pub proof fn changes_read_back(list: ChangeList) {
   claim json.try_decode<ChangeList>(json.encode(list)) == list
+}
+
+pub type ServiceList = distinct List<Service>
+pub ServiceList is Json { is_saved = true }
+
+// One version of the list of services. Version 0 is empty, and has no author.
+pub data Listing is Row {
+  services_version: Int = 0,
+  services_author_id: Text? = none,
+  services: AsText<ServiceList> = AsText(ServiceList([])),
 }
 
 // A proposal keeps the whole set that it was drafted on, and the set that it would leave. Its
@@ -61,13 +72,20 @@ pub fn stale_error() -> error.Error {
   )
 }
 
+fn services_changed_error() -> error.Error {
+  error.conflict("The list of services has changed. Read it again.", code: "services_changed")
+}
+
 // ## Reading
 // Every engineer sees everything.
 
 Current is tables.Shared { name = "current_set" }
+Listing is tables.Shared { name = "current_services" }
 Proposal is tables.Shared { name = "proposal" }
 
 pub fn current(_: SignedIn<Text>) -> sql.Rows<Current> { Current.rows().read_only() }
+
+pub fn listing(_: SignedIn<Text>) -> sql.Rows<Listing> { Listing.rows().read_only() }
 
 pub fn proposals(_: SignedIn<Text>) -> sql.Rows<Proposal> { Proposal.rows().read_only() }
 
@@ -81,8 +99,30 @@ pub fn highest_other_role(edit tx: Tx, added: NewMember) -> Int {
 
 // ## Writing
 
-// One proposal, locked together with the current set.
-pub data Desk { current: Current, proposal: Proposal? }
+// The current set and the list of services, locked together with one proposal or none.
+pub data Desk { current: Current, listing: Listing, proposal: Proposal? }
+
+// Replaces the list that has this version, and returns the next version.
+pub fn replace_services(
+  edit tx: Tx,
+  author: SignedIn<Text>,
+  version: Int,
+  wanted: [Service],
+) -> Int {
+  saved = update(edit tx, author, none, (desk, who) => desk.replace_services(who, version, wanted))
+  saved.listing.services_version
+}
+
+fn Desk.replace_services(edit self, author_id: Str, version: Int, wanted: [Service]) {
+  services.check(wanted)
+  if version != @listing.services_version { fail services_changed_error() }
+
+  @listing = Listing {
+    services_version: version + 1,
+    services_author_id: author_id,
+    services: AsText(ServiceList(copy wanted)),
+  }
+}
 
 // Returns the new proposal's id.
 pub fn draft(edit tx: Tx, author: SignedIn<Text>, title: Str, wanted: [Change]) -> Int {
@@ -162,15 +202,17 @@ fn Desk.approve(edit self, approver_id: Str, now: Moment) {
   @current = Current { version: @current.version + 1, candidate_set: proposal.after }
 }
 
-// Locks and loads proposal `id` and the current set, and saves what `change` does to them.
+// Locks and loads the current set, the list of services and any proposal `id`, and saves what
+// `change` does to them.
 fn update(
   edit tx: Tx,
   caller: SignedIn<Text>,
-  id: Int,
+  id: Int?,
   change: pure fn(edit Desk, Str) fails error.Error,
 ) -> Desk {
   unloaded = Desk {
     current: Current { version: 0, candidate_set: AsText(CandidateSet.empty()) },
+    listing: Listing {},
     proposal: none,
   }
 
@@ -179,7 +221,10 @@ fn update(
     unloaded,
     (desk, groups) => {
       groups.add(db_group.key([]), edit desk.current, current_table, _ => true)
-      groups.add(db_group.key(["{id}"]), edit desk.proposal, proposal_table, _ => true)
+      groups.add(db_group.key([]), edit desk.listing, listing_table, _ => true)
+      if id is some(proposal_id) {
+        groups.add(db_group.key(["{proposal_id}"]), edit desk.proposal, proposal_table, _ => true)
+      }
     },
     desk => keep_rules(edit desk, caller.id, change),
   )
@@ -188,6 +233,10 @@ fn update(
 
 fn current_table(edit stored: Current, edit group: db_group.Tables) {
   group.required_row("current_set", edit stored)
+}
+
+fn listing_table(edit stored: Listing, edit group: db_group.Tables) {
+  group.required_row("current_services", edit stored)
 }
 
 fn proposal_table(edit stored: Proposal?, edit group: db_group.Tables) {

@@ -717,6 +717,104 @@ test "a download breaks off when its engineer is disabled" {
   })
 }
 
+// ## The list of services
+
+fn service(name: Str, ranges: [Str], owner: Str = "NOC") -> Text {
+  listed = ranges.map(range => "{range}")
+  json.object().put("name", name).put("owner", owner).put("ranges", listed).finish()
+}
+
+fn put_services(author: TestClient, version: Int, listed: [Text]) -> Reply {
+  author.put("/services", "\{\"version\":{version},\"services\":[{listed.join(",")}]}")
+}
+
+fn three_services() -> List<Text> {
+  [
+    service("tv", ["239.1.0.8/29", "232.1.1.1"], owner: "Video"),
+    service("feeds", ["239.1.0.0/29", "239.1.0.8/29", "239.1.0.4/30"], owner: "Trading, London"),
+    service("paging", ["239.1.0.16"], owner: "Voice"),
+  ]
+}
+
+test "any engineer replaces the list of services, from its current version" {
+  with_server(() => {
+    (ann, bo) = two_engineers()
+    expect bo.get("/services").body == `{"version":0,"services":[]}`
+    proposal = draft(ann, [add("10.0.0.1", 10)])
+
+    expect put_services(ann, 0, three_services()).body == `{"version":1}`
+    for version in [-1, 0, 2] {
+      expect is_refused(put_services(ann, version, three_services()), 409, "services_changed")
+    }
+
+    shown = bo.get("/services")
+    expect shown.int_at("version") == 1 and shown.text_at("changed_by") == "ann"
+    expect shown.json_at("services")
+      == "[{three_services().join(",")}]"
+        .replace("232.1.1.1", "232.1.1.1/32")
+        .replace("0.16", "0.16/32")
+
+    expect put_services(bo, 1, []).body == `{"version":2}`
+    expect ann.get("/services").body == `{"version":2,"changed_by":"bo","services":[]}`
+    expect ann.get(proposal).text_at("status") == "open" and approve(bo, proposal).status() == 200
+  })
+}
+
+test "a list that breaks a rule is refused whole, with the field" {
+  with_server(() => {
+    admin = signed_in("admin")
+    tv = service("tv", ["239.0.0.0/14"])
+    cases = [
+      (service("tv", ["232.0.0.1"]), "services[1].name"),
+      (service("@tv", ["232.0.0.1"]), "services[1].name"),
+      (service("a\u{0}", ["232.0.0.1"]), "services[1].name"),
+      (service("a", ["232.0.0.1"], owner: "=1+1"), "services[1].owner"),
+      (service("a", ["10.0.0.0/8"]), "services[1].ranges[0]"),
+      (service("a", []), "services[1].ranges"),
+      (service("a", ["232.0.0.1"; 101]), "services[1].ranges"),
+      (service("a", ["239.0.0.0/14"]), "services"),
+    ]
+    for (second, field) in cases {
+      refusal = put_services(admin, 0, [tv, second])
+      expect refusal.status() == 400 and refusal.text_at("field") == field
+    }
+
+    expect admin.put("/services", `{"services":[]}`).text_at("field") == "version"
+    expect admin.put("/services", `{"version":0}`).text_at("field") == "services"
+    expect admin.get("/services").body == `{"version":0,"services":[]}`
+    expect put_services(admin, 0, [service("a", ["239.0.0.0/14", "239.1.0.0/16"])]).status() == 200
+  })
+}
+
+test "a list is accepted up to its limits, and no further" {
+  with_server(() => {
+    admin = signed_in("admin")
+    many = List.filled_by(1_001, at => service("{at}", ["239.0.0.0/24"]))
+    expect put_services(admin, 0, many).text_at("field") == "services"
+    expect put_services(admin, 0, many[..1_000]).status() == 200
+
+    body = `{"version":1,"services":[]}`
+    expect admin.put("/services", body.pad_end(512 * 1_024 + 1)).status() == 413
+    expect admin.put("/services", body.pad_end(512 * 1_024)).status() == 200
+  })
+}
+
+test "of two lists that are put at once, only one is saved" {
+  with_server(() => {
+    (ann, bo) = two_engineers()
+    authors = [(ann, "ann"), (bo, "bo")]
+    replies = simulate(only: [], () => tasks.map_index(2, at => {
+      put_services(authors[at].0, 0, [service(authors[at].1, ["239.0.0.1"])])
+    }))
+
+    winner = replies.find_where(reply => reply.status() == 200) else panic("one was saved")
+    expect is_refused(replies[1 - winner], 409, "services_changed")
+    shown = ann.get("/services")
+    expect shown.int_at("version") == 1 and shown.text_at("changed_by") == authors[winner].1
+    expect shown.text_at("services.0.name") == authors[winner].1
+  })
+}
+
 // ## Against a plain model
 
 type Engineer = ann | bo
@@ -828,6 +926,8 @@ test "nobody sees or changes anything without signing in, or after they're disab
 
       expect send_draft(outsider, [add("10.0.0.2", 10)]).status() == 401
       expect approve(outsider, proposal).status() == 401
+      expect outsider.get("/services").status() == 401
+      expect put_services(outsider, 0, three_services()).status() == 401
     }
   })
 }
@@ -852,6 +952,8 @@ fn set_up_team(name: Str) -> Customer {
     `{"action":"set_hash_mask","length":28}`,
   ]
   expect send_draft(approver, changes, title: "For {name}").status() == 201
+  listed = [service(name, ["239.0.0.0/30", "239.0.2.0"])]
+  expect put_services(author, author.get("/services").int_at("version"), listed).status() == 200
 
   Customer {
     people: [author, approver, as_user("{name}4").with_login(renewed)],
