@@ -1,6 +1,6 @@
 import random
 import ./ipv4 { all_groups }
-import ./samples { address, candidate, group, range, set_of }
+import ./samples { DrawnSet, Few, candidate, group, set_of, window }
 import ./selection { Candidate }
 
 fn describe(move: Move) -> Text {
@@ -52,36 +52,6 @@ test "a search that finds nothing stops when its work runs out" {
   (before, after) = (set_of([high]), set_of([high, low]))
   page = find(before, after, all_groups.first, all_groups.last, Limits { moves: 1, work: 30 })
   expect page == Page { moves: [], next: group("224.0.0.40") }
-}
-
-// Sets that are drawn from few values, so that ranges overlap and priorities tie. Their ranges are
-// in the last 64 groups.
-type Few = u8 where it <= 2
-data DrawnRange { offset: u8 where it < 64, free_bits: u8 where it <= 6 }
-data DrawnCandidate { is_listed: Bool, priority: Few, ranges: [DrawnRange; 2] }
-data DrawnSet { ignored_bits: u8 where it <= 7, candidates: [DrawnCandidate; 4] }
-
-const window: Group = 0xefff_ffc0
-
-fn DrawnSet.build(self) -> CandidateSet {
-  addresses = ["10.0.0.1", "10.0.0.2", "138.0.0.1", "192.0.2.77"]
-  var candidates = List<Candidate>()
-  for at, drawn in @candidates {
-    ranges = drawn.ranges.map(each_range => {
-      offset = each_range.offset >> each_range.free_bits << each_range.free_bits
-      range("{Address { bits: window + offset }}/{32 - each_range.free_bits}")
-    })
-
-    if drawn.is_listed {
-      candidates.push(Candidate {
-        address: address(addresses[at]),
-        priority: drawn.priority,
-        ranges,
-      })
-    }
-  }
-
-  set_of(candidates, hash_mask_length: 32 - @ignored_bits)
 }
 
 test "pages of any size add up to a comparison of each group" (

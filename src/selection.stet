@@ -3,6 +3,7 @@ must not panic
 
 import json { Json }
 import ./ipv4 { Address, Group, Range }
+import ./runs
 
 // A lower priority is preferred.
 pub data Candidate { address: Address, priority: u8, ranges: List<Range> }
@@ -223,4 +224,44 @@ fn end_before_edge(ranges: [Range], group: Group) -> Group {
   }
 
   last
+}
+
+// ## Many groups at once
+
+// A candidate's standing for one group.
+data Bid { priority: u8, hash: u32, address: Address }
+
+fn Bid.beats(self, other: Bid) -> Bool {
+  (other.priority, @hash, @address.bits) > (@priority, other.hash, other.address.bits)
+}
+
+// Returns each group's RP, for groups that are in order. `select` looks at every range for each
+// group, which takes too long for many scattered groups. This looks at each range once.
+pub fn CandidateSet.select_each(self, groups: [Group]) -> List<Address?> {
+  require groups.is_sorted()
+
+  var best = List<Bid?>.filled(groups.size, none)
+  for candidate in @candidates { candidate.bid(groups, @hash_mask_length, edit best) }
+  best.map(bid => bid?.address)
+}
+
+// Makes the candidate's bid the best one for each group that it covers, if it beats the best so
+// far.
+fn Candidate.bid(self, groups: [Group], mask_length: MaskLength, edit best: [Bid?]) {
+  require groups.is_sorted(), best.size == groups.size
+
+  for run in runs.merged(@ranges) {
+    from = groups.partition_point(group => group < run.first)
+    upto = groups.partition_point(group => group <= run.last)
+    for at in from..upto {
+      bid = Bid {
+        priority: @priority,
+        hash: hash(groups[at], mask_length, @address),
+        address: @address,
+      }
+
+      if best[at] is some(leader) and not bid.beats(leader) { continue }
+      best[at] = bid
+    }
+  }
 }

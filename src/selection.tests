@@ -1,4 +1,4 @@
-import ./samples { address, candidate, group }
+import ./samples { DrawnSet, address, candidate, group, window }
 
 // These were worked out from the formula with Python's unbounded integers.
 test "the hash matches known values" {
@@ -50,4 +50,14 @@ test "a stored set that lists an address twice isn't read" {
     text = "\{\"candidates\":[{entry},{entry.replace("10.0.0.1", other)}]}"
     expect (json.try_decode<CandidateSet>(text) is not none) == is_read
   }
+}
+
+test "selecting for many groups at once is the same as for each" (drawn: DrawnSet, wanted: u64) {
+  set = drawn.build()
+  var groups = List<Group>()
+  for offset in 0..64 {
+    if (wanted >> offset & 1) == 0 { groups.push(Group(window + offset)) }
+  }
+
+  expect set.select_each(groups) == groups.map(each_group => set.select(each_group))
 }
