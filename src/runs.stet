@@ -22,3 +22,13 @@ pub fn merged(ranges: [Range]) -> List<Run> {
 pub fn count_groups(ranges: [Range]) -> Int {
   merged(ranges).sum(run => Int(run.last) - run.first + 1)
 }
+
+// Returns the ranges' groups in order.
+pub fn groups_in(ranges: [Range]) -> List<Group> {
+  var groups = List<Group>()
+  for run in merged(ranges) {
+    for group in run.first..=run.last { groups.push(group) }
+  }
+
+  groups
+}
