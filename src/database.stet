@@ -79,5 +79,16 @@ pub Migrations is db.Schema {
         insert into current_services (services_version, services) values (0, '[]')
         """,
     ),
+
+    // The defaults are version 0 of the list, which is what every earlier approval was made under.
+    db.step(
+      "add_services_at_approval",
+      """
+        alter table proposal
+          add column services_version bigint not null default 0,
+          add column services_author_id text references st_member,
+          add column services jsonb not null default '[]'
+        """,
+    ),
   ]
 }

@@ -45,6 +45,7 @@ pub data Proposal is Row {
   after: AsText<CandidateSet>,
   approver_id: Text? = none,
   approved_at: Moment? = none,
+  listing: Listing = Listing {},  // As it was at the approval, and empty until then.
 }
 
 spec fn Proposal.is_against(self, set: Current) -> Bool {
@@ -199,6 +200,7 @@ fn Desk.approve(edit self, approver_id: Str, now: Moment) {
 
   proposal.approver_id = approver_id
   proposal.approved_at = now
+  proposal.listing = @listing
   @current = Current { version: @current.version + 1, candidate_set: proposal.after }
 }
 
@@ -255,12 +257,18 @@ fn keep_rules(edit desk: Desk, who: Str, change: pure fn(edit Desk, Str) fails e
     changes.is_outcome(drafted.after.value, drafted.before.value, drafted.changes.value.value)
   }
 
-  // A proposal is never edited or removed, so its preview stays true. An approval is final.
+  // A proposal is never edited or removed, so its preview stays true. An approval keeps the list of
+  // services as it is then, and is final.
   claim if succeeds and (old desk).proposal is some(was) {
     desk.proposal is some(now)
       and now
-        == if was.approver_id is none {
-          Proposal { ..was, approver_id: now.approver_id, approved_at: now.approved_at }
+        == if is_approval(old desk, desk) {
+          Proposal {
+            ..was,
+            approver_id: now.approver_id,
+            approved_at: now.approved_at,
+            listing: (old desk).listing,
+          }
         } else {
           was
         }

@@ -17,6 +17,7 @@ import ./desk
 import ./engineers
 import ./previews
 import ./proposals
+import ./reports
 import ./service_list
 
 // Apart from accounts, only `desk.update` writes to the database, so its rules cover every route.
@@ -44,6 +45,7 @@ fn add_routes(edit router: http.Router<Text>) {
   engineers.add_routes(edit router)
   proposals.add_routes(edit router)
   previews.add_routes(edit router)
+  reports.add_routes(edit router)
   service_list.add_routes(edit router)
   router.health("/healthz", () => true)
 }

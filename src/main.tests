@@ -2,6 +2,7 @@
 import error
 import json
 import keys { FakeKeys }
+import sql
 import system { FakeEnv }
 import tasks
 import server/access_test { Customer }
@@ -533,7 +534,9 @@ test "a change of the hash mask alone moves groups" {
 }
 
 fn stored_rows() -> List<List<Text?>> {
-  test_db.rows("select * from current_set") + test_db.rows("select * from proposal order by id")
+  test_db.rows("select * from current_set")
+    + test_db.rows("select * from current_services")
+    + test_db.rows("select * from proposal order by id")
 }
 
 test "a preview changes nothing, and reads the same after the approval" {
@@ -815,6 +818,130 @@ test "of two lists that are put at once, only one is saved" {
   })
 }
 
+// ## Impacts
+
+// Proposal 1 ties two RPs, version 1 of the list has three services, and proposal 2 drains an RP.
+fn draft_drain(ann: TestClient, bo: TestClient) -> Text {
+  tie = draft(ann, [add("10.0.0.1", 10, "239.0.0.0/8"), add("10.0.0.2", 10, "239.0.0.0/8")])
+  expect approve(bo, tie).status() == 200
+  expect put_services(ann, 0, three_services()).status() == 200
+  draft(ann, [set_priority("10.0.0.2", 20)])
+}
+
+fn with_backup() -> List<Text> {
+  three_services() + [service("backup", ["239.1.0.20"], owner: "Storage")]
+}
+
+fn affected(name: Str, owner: Str, groups: Int, moved: Int, lost: Int) -> Text {
+  json.object()
+    .put("name", name)
+    .put("owner", owner)
+    .put("groups", groups)
+    .put("moved", moved)
+    .put("lost", lost)
+    .finish()
+}
+
+fn expect_no_impact(engineer: TestClient, proposal: Str) {
+  expect is_refused(engineer.get("{proposal}/impact"), 409, "no_services")
+}
+
+test "a proposal has no impact to show while its list of services is empty" {
+  with_server(() => {
+    (ann, bo) = two_engineers()
+    first = draft(ann, [add("10.0.0.1", 10, "239.0.0.0/8"), add("10.0.0.2", 10, "239.0.0.0/8")])
+    expect_no_impact(bo, first)
+    expect approve(bo, first).status() == 200
+    expect put_services(ann, 0, three_services()).status() == 200
+    expect_no_impact(bo, first)
+
+    second = draft(ann, [set_priority("10.0.0.2", 20)])
+    expect bo.get("{second}/impact").status() == 200
+    expect put_services(ann, 1, []).status() == 200
+    expect_no_impact(bo, second)
+    expect bo.get("/proposals/99/impact").status() == 404
+  })
+}
+
+test "an impact counts the groups in use that move, and each service's" {
+  with_server(() => {
+    (ann, bo) = two_engineers()
+    proposal = draft_drain(ann, bo)
+    rows = stored_rows()
+    expect bo.get("{proposal}/impact").body
+      == [
+        `{"base_version":1,"services_version":1,"changed_by":"ann","groups":18,"moved":8,`,
+        `"totals":[{"old_rp":"10.0.0.2","new_rp":"10.0.0.1","groups":8}],"services":[`,
+        `{"name":"feeds","owner":"Trading, London","groups":16,"moved":8,"lost":0},`,
+        `{"name":"tv","owner":"Video","groups":9,"moved":4,"lost":0}]}`,
+      ].join("")
+    expect stored_rows() == rows
+  })
+}
+
+test "an open proposal's impact follows the list, and an approved one's never changes" {
+  with_server(() => {
+    (ann, bo) = two_engineers()
+    proposal = draft_drain(ann, bo)
+    expect put_services(bo, 1, with_backup()).status() == 200
+    expect bo.get(proposal).text_at("status") == "open"
+    impact = bo.get("{proposal}/impact")
+    expect impact.int_at("services_version") == 2 and impact.text_at("changed_by") == "bo"
+    expect impact.int_at("groups") == 19 and impact.int_at("moved") == 9
+    expect impact.json_at("services.0") == affected("backup", "Storage", 1, 1, 0)
+
+    expect approve(bo, proposal).status() == 200
+    expect put_services(ann, 2, three_services()).body == `{"version":3}`
+    expect ann.get("{proposal}/impact").body == impact.body
+
+    expect approve(bo, draft(ann, [set_priority("10.0.0.2", 1)])).status() == 200
+    expect signed_in("admin").post("/engineers/bo/disable", "").status() == 204
+    expect put_services(ann, 3, []).status() == 200
+    kill()
+    start([])
+    expect ann.get("{proposal}/impact").body == impact.body
+  })
+}
+
+test "a stale proposal's impact uses its own sets and the current list" {
+  with_server(() => {
+    (ann, bo) = two_engineers()
+    proposal = draft_drain(ann, bo)
+    expect approve(bo, draft(ann, [set_priority("10.0.0.1", 20)])).status() == 200
+    expect put_services(bo, 1, with_backup()).status() == 200
+    impact = bo.get("{proposal}/impact")
+    expect impact.int_at("base_version") == 1 and impact.int_at("services_version") == 2
+    expect impact.int_at("groups") == 19 and impact.int_at("moved") == 9
+  })
+}
+
+// These are as the last build without services left them. Proposal 2 removes the only RP.
+const rows_from_before_services: Sql = """
+  insert into st_member (id, name, login_name, stamp) values ('a', 'cy', 'cy', ''), ('b', 'di', 'di', '');
+  insert into proposal (title, author_id, changes, base_version, before, after, approver_id, approved_at)
+  select 'CHG-1', 'a', '[\{"action":"add","address":"10.0.0.1","priority":1,"ranges":["239.0.0.0/8"]}]', 0, candidate_set,
+    '\{"hash_mask_length":30,"candidates":[\{"address":"10.0.0.1","priority":1,"ranges":["239.0.0.0/8"]}]}', 'b', now()
+  from current_set;
+  insert into proposal (title, author_id, changes, base_version, before, after)
+  select 'CHG-2', 'a', '[\{"action":"remove","address":"10.0.0.1"}]', 1, after, before from proposal;
+  update current_set set version = 1, candidate_set = (select after from proposal where id = 1)
+  """
+
+test "proposals from before there were services still open" {
+  test_db.run(
+    main,
+    database.Migrations.steps[..9],
+    settings: ["ADMIN_NAME=admin", "ADMIN_PASSWORD=secret of admin"],
+    inserts: [rows_from_before_services],
+    () => {
+      admin = signed_in("admin")
+      expect put_services(admin, 0, three_services()).status() == 200
+      expect_no_impact(admin, "/proposals/1")
+      expect admin.get("/proposals/2/impact").int_at("moved") == 17
+    },
+  )
+}
+
 // ## Against a plain model
 
 type Engineer = ann | bo
@@ -920,7 +1047,7 @@ test "nobody sees or changes anything without signing in, or after they're disab
     for outsider in [anonymous(), bo] {
       expect outsider.get("/candidates").status() == 401
         and outsider.get("/proposals").status() == 401
-      for part in ["", "/preview", "/moves.csv"] {
+      for part in ["", "/preview", "/moves.csv", "/impact"] {
         expect outsider.get("{proposal}{part}").status() == 401
       }
 
@@ -980,7 +1107,9 @@ test "an outsider can't tell that a proposal has been drafted or approved" {
       approve(admin, draft(ann, [add("10.0.0.1", 10, "239.0.0.0/24")]))
     })
 
-    worlds.also_get(["/proposals/1", "/proposals/1/preview", "/proposals/1/moves.csv"])
+    worlds.also_get([
+      "/proposals/1", "/proposals/1/preview", "/proposals/1/moves.csv", "/proposals/1/impact",
+    ])
   })
 }
 

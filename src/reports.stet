@@ -1,0 +1,71 @@
+// The routes that show which services a proposal moves.
+import error
+import format
+import json { Json }
+import server/db
+import server/http { Request, SignedIn }
+import server/members_sql
+import server/row
+import server/verbs { Verbs }
+import ./desk { Listing, Proposal }
+import ./impact { Report, Survey }
+
+pub fn add_routes(edit router: http.Router<Text>) {
+  // An impact changes nothing.
+  claim before http.Router.adds(_, route, _) { not route.writes }
+
+  router.with(http.Options { cpu: 10s }, group => { group.read("GET /proposals/:id/impact", show) })
+}
+
+// A proposal, with the set's version and the list of services as they were at the same moment.
+data Loaded { proposal: Proposal, current_version: Int, current_listing: Listing }
+
+fn load(engineer: SignedIn<Text>, id: Int) -> Loaded {
+  db.snapshot(tx => Loaded {
+    proposal: error.found(
+      tx.one<Proposal>("select * from {desk.proposals(engineer)} where id = {id}")
+    ),
+    current_version: row.required(tx.one<Int>("select version from {desk.current(engineer)}")),
+    current_listing: row.required(tx.one<Listing>("select * from {desk.listing(engineer)}")),
+  })
+}
+
+// The list that the proposal's impact goes by.
+fn Loaded.listing(self) -> read Listing {
+  if @proposal.approver_id is none { @current_listing } else { @proposal.listing }
+}
+
+fn Loaded.survey(self) -> Survey {
+  listed = @listing().services.value.value
+
+  // An empty report would read as "nothing moves".
+  if listed.is_empty() {
+    fail error.conflict("No services are listed for this proposal.", code: "no_services")
+  }
+
+  impact.survey(@proposal.before.value, @proposal.after.value, listed)
+}
+
+data Impact is Json {
+  base_version: Int,
+  services_version: Int,
+  changed_by: Text?,
+  report: format.Flat<Report>,
+}
+
+fn show(engineer: SignedIn<Text>, request: Request, id: Int) -> Impact {
+  loaded = load(engineer, id)
+  report = request.compute(() => loaded.survey().report())
+  listing = loaded.listing()
+  Impact {
+    base_version: loaded.proposal.base_version,
+    services_version: listing.services_version,
+    changed_by: name_of(listing.services_author_id),
+    report: format.Flat(report),
+  }
+}
+
+// An account is never renamed or removed.
+fn name_of(engineer_id: Text?) -> Text? {
+  db.one<Text>("select name from {members_sql.member_names()} author where id = {engineer_id}")
+}
