@@ -84,3 +84,37 @@ fn totals_of(outcomes: [Outcome]) -> List<Total> {
 fn place_of(rp: Address?) -> Int {
   if rp is some(address) { address.bits } else { -1 }
 }
+
+// ## The file
+
+// One of a service's moves.
+pub data Line { name: Str, owner: Str, move: Move }
+
+pub fn Survey.lines(self) -> List<Line> {
+  var lines = List<Line>()
+  for usage in @services {
+    for move in moves_among(usage.outcomes) {
+      lines.push(Line { name: usage.name, owner: usage.owner, move })
+    }
+  }
+
+  lines
+}
+
+// Neighbors that make the same move are joined.
+fn moves_among(outcomes: [Outcome]) -> List<Move> {
+  var found = List<Move>()
+  for outcome in outcomes {
+    if not outcome.is_move() { continue }
+
+    Outcome { group, old_rp, new_rp } = outcome
+    move = Move { first: group, last: group, old_rp, new_rp }
+    if found.last() is some(previous) and previous.is_continued_by(move) {
+      found[found.size - 1].last = group
+    } else {
+      found.push(move)
+    }
+  }
+
+  found
+}

@@ -92,3 +92,35 @@ test "a report counts the preview's moves among the groups in use" (
 
   expect report.services == affected
 }
+
+test "a file lists the preview's moves for each service, with neighbors joined" (
+  old_set: DrawnSet,
+  new_set: DrawnSet,
+  drawn: DrawnServices,
+) {
+  (before, after, listed) = (old_set.build(), new_set.build(), services_of(drawn))
+  var expected = List<(Text, Move)>()
+  for user in listed.reversed() {
+    for move in previewed(before, after) {
+      if uses_group(user, move.first) { expected.push((user.name, move)) }
+    }
+  }
+
+  surveyed = survey(before, after, listed)
+  lines = surveyed.lines()
+  var found = List<(Text, Move)>()
+  for at, line in lines {
+    move = line.move
+    for group in move.first..=move.last {
+      found.push((copy line.name, Move { ..move, first: group, last: group }))
+    }
+
+    if lines.get(at + 1) is some(next)
+        and next.name == line.name
+        and next.move.first == move.last + 1 {
+      expect next.move.old_rp != move.old_rp or next.move.new_rp != move.new_rp
+    }
+  }
+
+  expect found == expected
+}

@@ -570,8 +570,8 @@ test "the moves download as CSV" {
   })
 }
 
-fn expect_file(reply: Reply, name: Str, rows: Str) {
-  expect reply.status() == 200 and reply.body == "{csv_header}{rows}"
+fn expect_file(reply: Reply, name: Str, rows: Str, header: Str = csv_header) {
+  expect reply.status() == 200 and reply.body == "{header}{rows}"
   expect reply.header("content-disposition")
     == "attachment; filename=\"{name}\"; filename*=UTF-8''{name}"
 }
@@ -687,8 +687,7 @@ test "a download of several pages has the same moves as the preview" {
 }
 
 // The download is whole if it's left alone, and breaks off partway if `interrupt` is called.
-fn expect_broken_off(engineer: TestClient, proposal: Str, interrupt: concurrent fn()) {
-  path = "{proposal}/moves.csv?groups=239.0.0.0/11"
+fn expect_broken_off(engineer: TestClient, path: Str, interrupt: concurrent fn()) {
   whole = engineer.get(path)
   expect whole.status() == 200
 
@@ -706,7 +705,8 @@ fn expect_broken_off(engineer: TestClient, proposal: Str, interrupt: concurrent 
 test "a download that loses the database partway doesn't look whole" {
   with_server(() => {
     (ann, bo) = two_engineers()
-    expect_broken_off(bo, draft_tie(ann, bo), () => set_peer("sql", :down))
+    path = "{draft_tie(ann, bo)}/moves.csv?groups=239.0.0.0/11"
+    expect_broken_off(bo, path, () => set_peer("sql", :down))
   })
 }
 
@@ -714,7 +714,7 @@ test "a download breaks off when its engineer is disabled" {
   with_server(() => {
     (ann, bo) = two_engineers()
     admin = signed_in("admin")
-    expect_broken_off(bo, draft_tie(ann, bo), () => {
+    expect_broken_off(bo, "{draft_tie(ann, bo)}/moves.csv?groups=239.0.0.0/11", () => {
       expect admin.post("/engineers/bo/disable", "").status() == 204
     })
   })
@@ -843,7 +843,18 @@ fn affected(name: Str, owner: Str, groups: Int, moved: Int, lost: Int) -> Text {
 }
 
 fn expect_no_impact(engineer: TestClient, proposal: Str) {
-  expect is_refused(engineer.get("{proposal}/impact"), 409, "no_services")
+  for part in ["impact", "impact.csv"] {
+    expect is_refused(engineer.get("{proposal}/{part}"), 409, "no_services")
+  }
+}
+
+fn expect_impact_file(engineer: TestClient, id: Int, rows: [Str]) {
+  expect_file(
+    engineer.get("/proposals/{id}/impact.csv"),
+    "proposal-{id}-impact.csv",
+    rows.map(row => "{row}\r\n").join(""),
+    header: "service,owner,first_group,last_group,old_rp,new_rp\r\n",
+  )
 }
 
 test "a proposal has no impact to show while its list of services is empty" {
@@ -859,7 +870,11 @@ test "a proposal has no impact to show while its list of services is empty" {
     expect bo.get("{second}/impact").status() == 200
     expect put_services(ann, 1, []).status() == 200
     expect_no_impact(bo, second)
-    expect bo.get("/proposals/99/impact").status() == 404
+    for part in ["impact", "impact.csv"] { expect bo.get("/proposals/99/{part}").status() == 404 }
+
+    expect approve(bo, draft(ann, [set_priority("10.0.0.2", 30)])).status() == 200
+    expect is_refused(bo.get("{second}/impact"), 409, "no_services")
+    expect_no_stale_file(bo.get("{second}/impact.csv"))
   })
 }
 
@@ -875,6 +890,10 @@ test "an impact counts the groups in use that move, and each service's" {
         `{"name":"feeds","owner":"Trading, London","groups":16,"moved":8,"lost":0},`,
         `{"name":"tv","owner":"Video","groups":9,"moved":4,"lost":0}]}`,
       ].join("")
+    expect_impact_file(bo, 2, [
+      `feeds,"Trading, London",239.1.0.4,239.1.0.11,10.0.0.2,10.0.0.1`,
+      "tv,Video,239.1.0.8,239.1.0.11,10.0.0.2,10.0.0.1",
+    ])
     expect stored_rows() == rows
   })
 }
@@ -889,10 +908,17 @@ test "an open proposal's impact follows the list, and an approved one's never ch
     expect impact.int_at("services_version") == 2 and impact.text_at("changed_by") == "bo"
     expect impact.int_at("groups") == 19 and impact.int_at("moved") == 9
     expect impact.json_at("services.0") == affected("backup", "Storage", 1, 1, 0)
+    rows = [
+      "backup,Storage,239.1.0.20,239.1.0.20,10.0.0.2,10.0.0.1",
+      `feeds,"Trading, London",239.1.0.4,239.1.0.11,10.0.0.2,10.0.0.1`,
+      "tv,Video,239.1.0.8,239.1.0.11,10.0.0.2,10.0.0.1",
+    ]
+    expect_impact_file(bo, 2, rows)
 
     expect approve(bo, proposal).status() == 200
     expect put_services(ann, 2, three_services()).body == `{"version":3}`
     expect ann.get("{proposal}/impact").body == impact.body
+    expect_impact_file(ann, 2, rows)
 
     expect approve(bo, draft(ann, [set_priority("10.0.0.2", 1)])).status() == 200
     expect signed_in("admin").post("/engineers/bo/disable", "").status() == 204
@@ -900,6 +926,7 @@ test "an open proposal's impact follows the list, and an approved one's never ch
     kill()
     start([])
     expect ann.get("{proposal}/impact").body == impact.body
+    expect_impact_file(ann, 2, rows)
   })
 }
 
@@ -912,6 +939,55 @@ test "a stale proposal's impact uses its own sets and the current list" {
     impact = bo.get("{proposal}/impact")
     expect impact.int_at("base_version") == 1 and impact.int_at("services_version") == 2
     expect impact.int_at("groups") == 19 and impact.int_at("moved") == 9
+    expect_no_stale_file(bo.get("{proposal}/impact.csv"))
+  })
+}
+
+test "an impact's file quotes names, and has just its header if nothing in use moves" {
+  with_server(() => {
+    admin = signed_in("admin")
+    expect put_services(admin, 0, [service(`a,"b"`, ["239.0.0.0/14"], owner: "é")]).status() == 200
+    for range in ["239.0.0.0/8", "232.0.0.0/8"] { _ = draft(admin, [add("10.0.0.1", 10, range)]) }
+    expect_impact_file(admin, 1, [`"a,""b""",é,239.0.0.0,239.3.255.255,none,10.0.0.1`])
+    expect_impact_file(admin, 2, [])
+  })
+}
+
+// Returns a proposal whose impact's file has many pages, with rows that are long.
+fn draft_wide_tie(ann: TestClient, bo: TestClient) -> Text {
+  listed = [service("n".repeat(100), ["239.0.0.0/14"], owner: "o".repeat(100))]
+  expect put_services(ann, 0, listed).status() == 200
+  draft_tie(ann, bo)
+}
+
+test "an impact's file breaks off when its engineer is disabled" {
+  with_server(() => {
+    (ann, bo) = two_engineers()
+    admin = signed_in("admin")
+    expect_broken_off(bo, "{draft_wide_tie(ann, bo)}/impact.csv", () => {
+      expect admin.post("/engineers/bo/disable", "").status() == 204
+    })
+  })
+}
+
+test "an impact's file that's under way outlasts a new list and another's approval" {
+  with_server(() => {
+    (ann, bo) = two_engineers()
+    proposal = draft_wide_tie(ann, bo)
+    rival = draft(ann, [set_priority("10.0.0.1", 1)])
+    moves = bo.get("{proposal}/moves.csv?groups=239.0.0.0/14").body
+    ((file, ended_at), approved_at) = tasks.all(
+      () => (bo.get("{proposal}/impact.csv"), Clock.now()),
+      () => {
+        wait(50ms)
+        expect put_services(ann, 1, []).status() == 200 and approve(bo, rival).status() == 200
+        Clock.now()
+      },
+    )
+    expect approved_at < ended_at and file.status() == 200
+
+    labels = "{"n".repeat(100)},{"o".repeat(100)},"
+    expect file.body.replace(labels, "") == "service,owner,{moves}"
   })
 }
 
@@ -1047,7 +1123,7 @@ test "nobody sees or changes anything without signing in, or after they're disab
     for outsider in [anonymous(), bo] {
       expect outsider.get("/candidates").status() == 401
         and outsider.get("/proposals").status() == 401
-      for part in ["", "/preview", "/moves.csv", "/impact"] {
+      for part in ["", "/preview", "/moves.csv", "/impact", "/impact.csv"] {
         expect outsider.get("{proposal}{part}").status() == 401
       }
 
@@ -1109,6 +1185,7 @@ test "an outsider can't tell that a proposal has been drafted or approved" {
 
     worlds.also_get([
       "/proposals/1", "/proposals/1/preview", "/proposals/1/moves.csv", "/proposals/1/impact",
+      "/proposals/1/impact.csv",
     ])
   })
 }

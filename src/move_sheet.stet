@@ -1,5 +1,6 @@
 // Names a CSV file of moves, and writes its rows.
 import csv
+import ./impact { Line }
 import ./ipv4 { Address, Group, Range, dotted }
 import ./moves { Move }
 
@@ -51,4 +52,26 @@ fn cell(address: Address?) -> Text {
 
   known = address else return "none"
   "{known}"
+}
+
+// ## A file of the services' moves
+
+pub const impact_header: Str = "service,owner,first_group,last_group,old_rp,new_rp\r\n"
+
+pub fn impact_rows(lines: [Line]) -> Text {
+  var sheet = csv.Writer.for_programs(',')
+  for line in lines {
+    move = line.move
+    (first, last) = (Address { bits: move.first }, Address { bits: move.last })
+    sheet.write_row([
+      copy line.name,
+      copy line.owner,
+      cell(first),
+      cell(last),
+      cell(move.old_rp),
+      cell(move.new_rp),
+    ])
+  }
+
+  sheet.take_text()
 }

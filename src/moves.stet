@@ -140,7 +140,7 @@ pub fn find(
 
 fn count_ranges(set: CandidateSet) -> Int { set.candidates.sum(candidate => candidate.ranges.size) }
 
-fn Move.is_continued_by(self, next: Move) -> Bool {
+pub fn Move.is_continued_by(self, next: Move) -> Bool {
   @last + 1 == next.first and @old_rp == next.old_rp and @new_rp == next.new_rp
 }
 

@@ -248,11 +248,14 @@ fn send_page(
 
   // This check's query also restarts the stream's CPU limit, which would otherwise stop a long
   // search that finds nothing to send.
+  add_if_signed_in(edit to, rows)
+  next
+}
+
+pub fn add_if_signed_in(edit to: http.BodyWriter, rows: Str) {
   match to.still_signed_in() {
     :yes => to.add(rows)
     :no => fail error.new(401)
     :unknown => fail error.unavailable()
   }
-
-  next
 }
