@@ -159,19 +159,32 @@ fn Desk.draft(edit self, author_id: Str, title: Str, wanted: [Change]) {
   }
 }
 
-// Applies the proposal, and returns the new current set.
-pub fn approve(edit tx: Tx, approver: SignedIn<Text>, id: Int) -> Current {
-  now = Clock.now()
-  update(edit tx, approver, id, (desk, who) => desk.approve(who, now)).current
+// What an approver may add. `services_version` is that of the list that they reviewed.
+pub data Terms is Json { services_version: Int? = none }
+
+spec fn Terms.fit(self, listing: Listing) -> Bool {
+  @services_version is none or @services_version == listing.services_version
 }
 
-fn Desk.approve(edit self, approver_id: Str, now: Moment) {
+// Applies the proposal, and returns the new current set.
+pub fn approve(edit tx: Tx, approver: SignedIn<Text>, id: Int, terms: Terms) -> Current {
+  now = Clock.now()
+  update(edit tx, approver, id, (desk, who) => desk.approve(who, terms, now)).current
+}
+
+// Fails if the approval would be refused whatever its terms, and changes nothing.
+pub fn check_approver(edit tx: Tx, approver: SignedIn<Text>, id: Int) {
+  _ = update(edit tx, approver, id, (desk, who) => desk.check_approver(who))
+}
+
+fn Desk.approve(edit self, approver_id: Str, terms: Terms, now: Moment) {
   // Nothing else stands in the way of an approval, and one that succeeds is recorded.
   claim succeeds
     == (old @proposal is some(waiting)
       and waiting.approver_id is none
       and waiting.author_id != approver_id
-      and waiting.is_against(old @current))
+      and waiting.is_against(old @current)
+      and terms.fit(old @listing))
   claim if succeeds {
     @proposal is some(approved) and approved.approver_id is not none
   }
@@ -180,13 +193,27 @@ fn Desk.approve(edit self, approver_id: Str, now: Moment) {
   // the set never changes without its version.
   claim if old @proposal is some(waiting) and waiting.author_id != approver_id {
     match status_of(waiting.approver_id, waiting.base_version, (old @current).version) {
-      :open => succeeds or waiting.before != (old @current).candidate_set
+      :open =>
+        succeeds or not terms.fit(old @listing) or waiting.before != (old @current).candidate_set
       :approved => fails error.Error { code: "already_approved", .. }
       :stale => fails error.Error { code: "stale", .. }
     }
   }
 
-  edit proposal = @proposal else fail error.not_found()
+  @check_approver(approver_id)
+  edit proposal = @proposal else panic("it was just checked")
+  if terms.services_version is some(reviewed) and reviewed != @listing.services_version {
+    fail services_changed_error()
+  }
+
+  proposal.approver_id = approver_id
+  proposal.approved_at = now
+  proposal.listing = @listing
+  @current = Current { version: @current.version + 1, candidate_set: proposal.after }
+}
+
+fn Desk.check_approver(self, approver_id: Str) {
+  proposal = @proposal else fail error.not_found()
   status = status_of(proposal.approver_id, proposal.base_version, @current.version)
   if status is :approved {
     fail error.conflict("This proposal has already been approved.", code: "already_approved")
@@ -197,11 +224,6 @@ fn Desk.approve(edit self, approver_id: Str, now: Moment) {
   }
 
   if status is :stale or proposal.before != @current.candidate_set { fail stale_error() }
-
-  proposal.approver_id = approver_id
-  proposal.approved_at = now
-  proposal.listing = @listing
-  @current = Current { version: @current.version + 1, candidate_set: proposal.after }
 }
 
 // Locks and loads the current set, the list of services and any proposal `id`, and saves what

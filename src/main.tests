@@ -349,7 +349,9 @@ test "a draft that's sent again after a lost reply is saved once" {
 
 // ## Approvals
 
-fn approve(approver: TestClient, proposal: Str) -> Reply { approver.post("{proposal}/approve", "") }
+fn approve(approver: TestClient, proposal: Str, terms: Str = "") -> Reply {
+  approver.post("{proposal}/approve", terms)
+}
 
 test "a second engineer's approval applies a proposal, once" {
   with_server(() => {
@@ -1016,6 +1018,48 @@ test "proposals from before there were services still open" {
       expect admin.get("/proposals/2/impact").int_at("moved") == 17
     },
   )
+}
+
+// ## An approval's terms
+
+test "an approval that gives a version of the list is refused unless it's current" {
+  with_server(() => {
+    (ann, bo) = two_engineers()
+    proposal = draft_drain(ann, bo)
+    expect put_services(bo, 1, with_backup()).status() == 200
+    rows = stored_rows()
+    for terms in [`{"services_version":0}`, `{"services_version":1}`, `{"services_version":3}`] {
+      expect is_refused(approve(bo, proposal, terms), 409, "services_changed")
+    }
+
+    expect stored_rows() == rows
+    expect approve(bo, proposal, `{"services_version":2}`).body == `{"version":2}`
+  })
+}
+
+test "an approval's other refusals come before those for its body" {
+  with_server(() => {
+    (ann, bo) = two_engineers()
+    (stale, approved) = (draft(ann, [add("10.0.0.1", 1)]), draft(ann, [add("10.0.0.2", 1)]))
+    expect approve(bo, approved, "\{}").status() == 200
+    open = draft(ann, [set_priority("10.0.0.2", 2)])
+
+    cases = [
+      (`{"services_version":7}`, 409),
+      (`{"services_version":"0"}`, 400),
+      (`{"service_version":7}`, 400),
+      ("yes", 400),
+    ]
+    for (terms, status) in cases {
+      expect approve(bo, "/proposals/99", terms).status() == 404
+      expect is_refused(approve(bo, approved, terms), 409, "already_approved")
+      expect is_refused(approve(ann, open, terms), 403, "own_proposal")
+      expect is_refused(approve(bo, stale, terms), 409, "stale")
+      expect approve(bo, open, terms).status() == status
+    }
+
+    expect approve(bo, open, `{"services_version":0}`).status() == 200
+  })
 }
 
 // ## Against a plain model

@@ -10,7 +10,7 @@ import server/owned
 import server/row
 import server/verbs { Verbs }
 import ./changes { Change }
-import ./desk { ChangeList, Current, Status }
+import ./desk { ChangeList, Current, Status, Terms }
 import ./selection { CandidateSet }
 
 pub fn add_routes(edit router: http.Router<Text>) {
@@ -39,8 +39,24 @@ fn draft(author: SignedIn<Text>, edit tx: Tx, new: Draft) -> Created<Drafted> {
 
 data Approved is Json { version: Int }
 
-fn approve(approver: SignedIn<Text>, edit tx: Tx, id: Int) -> Approved {
-  Approved { version: desk.approve(edit tx, approver, id).version }
+fn approve(
+  approver: SignedIn<Text>,
+  edit tx: Tx,
+  id: Int,
+  body: http.Body,
+  sent: http.Later<Terms>,
+) -> Approved {
+  terms = read_terms(body, sent) catch unreadable {
+    // A refusal that no body could mend comes first.
+    desk.check_approver(edit tx, approver, id)
+    fail unreadable
+  }
+
+  Approved { version: desk.approve(edit tx, approver, id, terms).version }
+}
+
+fn read_terms(body: http.Body, sent: http.Later<Terms>) -> Terms {
+  if body.bytes.is_empty() { Terms {} } else { sent.read() }
 }
 
 data Summary is Row {
