@@ -90,5 +90,20 @@ pub Migrations is db.Schema {
           add column services jsonb not null default '[]'
         """,
     ),
+    db.step(
+      "add_accepted_outage",
+      "alter table proposal add column accepted_outage jsonb not null default '[]'",
+    ),
+
+    // A copy from before there were services can't look for an outage, so it may only approve until
+    // the first list is put.
+    db_rules.on_update(
+      "approval_keeps_services",
+      "proposal",
+      """
+        old.approver_id is not null or new.approver_id is null
+        or new.services_version = (select services_version from current_services)
+        """,
+    ),
   ]
 }

@@ -10,6 +10,7 @@ import server/members { NewMember }
 import server/row
 import server/tables
 import ./changes { Change }
+import ./impact
 import ./selection { CandidateSet }
 import ./services { Service }
 
@@ -45,7 +46,11 @@ pub data Proposal is Row {
   after: AsText<CandidateSet>,
   approver_id: Text? = none,
   approved_at: Moment? = none,
-  listing: Listing = Listing {},  // As it was at the approval, and empty until then.
+
+  // These are empty until the approval. They're the list as it was then, and the names of its
+  // services that lost an RP.
+  listing: Listing = Listing {},
+  accepted_outage: AsText<List<Text>> = AsText([]),
 }
 
 spec fn Proposal.is_against(self, set: Current) -> Bool {
@@ -75,6 +80,15 @@ pub fn stale_error() -> error.Error {
 
 fn services_changed_error() -> error.Error {
   error.conflict("The list of services has changed. Read it again.", code: "services_changed")
+}
+
+// The name is kept apart from the message, which is logged. `main.errors` puts it in the reply.
+fn outage_error(service: Str) -> error.Error {
+  error.with_sentence(
+    error.conflict("A service would lose its last RP.", code: "outage"),
+    `{service} would have groups with no RP. To approve anyway, name it in accept_outage.`,
+    [("service", copy service)],
+  )
 }
 
 // ## Reading
@@ -159,11 +173,21 @@ fn Desk.draft(edit self, author_id: Str, title: Str, wanted: [Change]) {
   }
 }
 
-// What an approver may add. `services_version` is that of the list that they reviewed.
-pub data Terms is Json { services_version: Int? = none }
+// What an approver may add. `services_version` is that of the list that they reviewed, and
+// `accept_outage` names the services that may lose an RP.
+pub data Terms is Json { services_version: Int? = none, accept_outage: List<Text> = [] }
 
 spec fn Terms.fit(self, listing: Listing) -> Bool {
   @services_version is none or @services_version == listing.services_version
+}
+
+// They name each service that the proposal takes a last RP from.
+spec fn Terms.accept(self, proposal: Proposal, listing: Listing) -> Bool {
+  every service in listing.services.value.value {
+    if impact.loses_rp(service, proposal.before.value, proposal.after.value) {
+      @accept_outage.has(service.name)
+    }
+  }
 }
 
 // Applies the proposal, and returns the new current set.
@@ -184,7 +208,8 @@ fn Desk.approve(edit self, approver_id: Str, terms: Terms, now: Moment) {
       and waiting.approver_id is none
       and waiting.author_id != approver_id
       and waiting.is_against(old @current)
-      and terms.fit(old @listing))
+      and terms.fit(old @listing)
+      and terms.accept(waiting, old @listing))
   claim if succeeds {
     @proposal is some(approved) and approved.approver_id is not none
   }
@@ -193,8 +218,10 @@ fn Desk.approve(edit self, approver_id: Str, terms: Terms, now: Moment) {
   // the set never changes without its version.
   claim if old @proposal is some(waiting) and waiting.author_id != approver_id {
     match status_of(waiting.approver_id, waiting.base_version, (old @current).version) {
-      :open =>
-        succeeds or not terms.fit(old @listing) or waiting.before != (old @current).candidate_set
+      :open => succeeds
+        or not terms.fit(old @listing)
+        or not terms.accept(waiting, old @listing)
+        or waiting.before != (old @current).candidate_set
       :approved => fails error.Error { code: "already_approved", .. }
       :stale => fails error.Error { code: "stale", .. }
     }
@@ -206,9 +233,16 @@ fn Desk.approve(edit self, approver_id: Str, terms: Terms, now: Moment) {
     fail services_changed_error()
   }
 
+  outage = impact.outage(proposal.before.value, proposal.after.value, @listing.services.value.value)
+  accepted = Set.of(terms.accept_outage)
+  if outage.first_where(name => not accepted.has(name)) is some(missing) {
+    fail outage_error(missing)
+  }
+
   proposal.approver_id = approver_id
   proposal.approved_at = now
   proposal.listing = @listing
+  proposal.accepted_outage = AsText(outage)
   @current = Current { version: @current.version + 1, candidate_set: proposal.after }
 }
 
@@ -290,6 +324,7 @@ fn keep_rules(edit desk: Desk, who: Str, change: pure fn(edit Desk, Str) fails e
             approver_id: now.approver_id,
             approved_at: now.approved_at,
             listing: (old desk).listing,
+            accepted_outage: now.accepted_outage,
           }
         } else {
           was

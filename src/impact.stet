@@ -85,6 +85,23 @@ fn place_of(rp: Address?) -> Int {
   if rp is some(address) { address.bits } else { -1 }
 }
 
+// ## Outages
+
+pub spec fn loses_rp(service: Service, before: CandidateSet, after: CandidateSet) -> Bool {
+  any group: Group {
+    runs.is_in(group, service.ranges)
+      and before.select(group) is not none
+      and after.select(group) is none
+  }
+}
+
+// Returns the names of the services that lose an RP, in order.
+pub fn outage(before: CandidateSet, after: CandidateSet, listed: [Service]) -> List<Text> {
+  survey(before, after, listed).services
+    .filter(usage => usage.outcomes.any(Outcome.is_loss))
+    .map(usage => usage.name)
+}
+
 // ## The file
 
 // One of a service's moves.

@@ -91,6 +91,8 @@ test "a report counts the preview's moves among the groups in use" (
   }
 
   expect report.services == affected
+  expect outage(before, after, listed)
+    == affected.filter(user => user.lost > 0).map(user => user.name)
 }
 
 test "a file lists the preview's moves for each service, with neighbors joined" (

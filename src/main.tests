@@ -1016,6 +1016,9 @@ test "proposals from before there were services still open" {
       expect put_services(admin, 0, three_services()).status() == 200
       expect_no_impact(admin, "/proposals/1")
       expect admin.get("/proposals/2/impact").int_at("moved") == 17
+      expect admin.get("/proposals/1").json_at("accepted_outage") == "[]"
+      expect is_outage(approve(admin, "/proposals/2"), "feeds")
+      expect approve(admin, "/proposals/2", accepting(["feeds", "paging", "tv"])).status() == 200
     },
   )
 }
@@ -1059,6 +1062,134 @@ test "an approval's other refusals come before those for its body" {
     }
 
     expect approve(bo, open, `{"services_version":0}`).status() == 200
+  })
+}
+
+fn accepting(names: [Str]) -> Text {
+  json.object().put("accept_outage", names.map(name => "{name}")).finish()
+}
+
+fn is_outage(reply: Reply, name: Str) -> Bool {
+  is_refused(reply, 409, "outage")
+    and reply.text_at("error").starts_with("{name} would have groups with no RP.")
+}
+
+const removal: Str = `{"action":"remove","address":"10.0.0.1"}`
+
+test "an outage is approved only if each service that it hits is named" {
+  with_server(() => {
+    (ann, bo) = two_engineers()
+    expect approve(bo, draft_drain(ann, bo)).status() == 200
+    narrowing = `{"action":"update","address":"10.0.0.2","ranges":["239.1.0.0/29","239.1.0.16/28","232.0.0.0/8"]}`
+    (outage, rival) = (draft(ann, [removal, narrowing]), draft(ann, [set_priority("10.0.0.2", 30)]))
+
+    impact = bo.get("{outage}/impact")
+    expect impact.int_at("groups") == 18 and impact.int_at("moved") == 18
+    totals = [
+      `{"old_rp":null,"new_rp":"10.0.0.2","groups":1}`,
+      `{"old_rp":"10.0.0.1","new_rp":null,"groups":8}`,
+      `{"old_rp":"10.0.0.1","new_rp":"10.0.0.2","groups":9}`,
+    ]
+    expect impact.json_at("totals") == "[{totals.join(",")}]"
+    hit = [
+      affected("feeds", "Trading, London", 16, 16, 8),
+      affected("paging", "Voice", 1, 1, 0),
+      affected("tv", "Video", 9, 9, 8),
+    ]
+    expect impact.json_at("services") == "[{hit.join(",")}]"
+    expect_impact_file(bo, 3, [
+      `feeds,"Trading, London",239.1.0.0,239.1.0.7,10.0.0.1,10.0.0.2`,
+      `feeds,"Trading, London",239.1.0.8,239.1.0.15,10.0.0.1,none`,
+      "paging,Voice,239.1.0.16,239.1.0.16,10.0.0.1,10.0.0.2",
+      "tv,Video,232.1.1.1,232.1.1.1,none,10.0.0.2",
+      "tv,Video,239.1.0.8,239.1.0.15,10.0.0.1,none",
+    ])
+
+    rows = stored_rows()
+    expect is_refused(approve(ann, outage), 403, "own_proposal")
+    expect is_refused(approve(bo, outage, `{"services_version":0}`), 409, "services_changed")
+    expect is_outage(approve(bo, outage), "feeds")
+    expect is_outage(approve(bo, outage, accepting(["feeds"])), "tv")
+    expect is_outage(approve(bo, outage, accepting(["tv", "tv", "Feeds", "", "\u{0}"])), "feeds")
+    expect stored_rows() == rows and bo.get("/candidates").int_at("version") == 2
+    expect bo.get(outage).text_at("status") == "open"
+      and not bo.get(outage).contains("accepted_outage")
+
+    expect approve(bo, outage, accepting(["tv", "paging", "feeds", "radio"])).status() == 200
+    expect bo.get(outage).json_at("accepted_outage") == `["feeds","tv"]`
+    for id in [1, 2] {
+      expect bo.get("/proposals/{id}").json_at("accepted_outage") == "[]"
+    }
+
+    expect bo.get("{rival}/impact").body
+      .ends_with(`"groups":18,"moved":0,"totals":[],"services":[]}`)
+    expect_no_stale_file(bo.get("{rival}/impact.csv"))
+  })
+}
+
+// Returns a proposal that removes the only RP.
+fn draft_removal(ann: TestClient, bo: TestClient) -> Text {
+  expect approve(bo, draft(ann, [add("10.0.0.1", 10, "239.0.0.0/8")])).status() == 200
+  draft(ann, [removal])
+}
+
+test "an outage names a service just as it's spelled" {
+  with_server(() => {
+    (ann, bo) = two_engineers()
+    proposal = draft_removal(ann, bo)
+    names = ["NULL", `a "b", \c {service}`, "📺".repeat(100)]
+    expect put_services(ann, 0, names.map(name => service(name, ["239.0.0.1"]))).status() == 200
+    for at, name in names {
+      expect is_outage(approve(bo, proposal, accepting(names[..at])), name)
+    }
+
+    expect approve(bo, proposal, accepting(names)).status() == 200
+    for at, name in names {
+      expect bo.get(proposal).text_at("accepted_outage.{at}") == name
+    }
+  })
+}
+
+test "an approval that races a new list is wholly under the old list or the new one" {
+  with_server(() => {
+    (ann, bo) = two_engineers()
+    proposal = draft_removal(ann, bo)
+    tv = service("tv", ["239.0.0.1"])
+    expect put_services(ann, 0, [tv]).status() == 200
+    replies = simulate(only: [], () => tasks.map_index(3, at => match at {
+      0 => approve(bo, proposal, accepting(["tv"]))
+      1 => put_services(ann, 1, [tv, service("feeds", ["239.0.0.2"])])
+      else => ann.get("{proposal}/impact")
+    }))
+
+    expect replies[1].status() == 200
+    expect replies[2].int_at("services.size") == replies[2].int_at("services_version")
+    (shown, impact) = (bo.get(proposal), bo.get("{proposal}/impact"))
+    if replies[0].status() == 200 {
+      expect shown.json_at("accepted_outage") == `["tv"]` and impact.body == replies[2].body
+      expect impact.int_at("services_version") == 1
+    } else {
+      expect is_outage(replies[0], "feeds") and shown.text_at("status") == "open"
+      expect impact.int_at("services_version") == 2
+    }
+  })
+}
+
+test "the database itself refuses an approval that ignores the list, as an older copy's does" {
+  with_server(() => {
+    (ann, bo) = two_engineers()
+    proposal = draft_removal(ann, bo)
+    expect put_services(ann, 0, three_services()).status() == 200
+    with db.Pool = db.new_pool(), db.Db = test_db.of_scene() {
+      expect is_refused_by_rule(
+        "approval_keeps_services",
+        () => db.execute(
+          "update proposal set approver_id = (select id from st_member where name = 'bo'), approved_at = now() where id = 2"
+        ),
+      )
+    }
+
+    expect bo.get(proposal).text_at("status") == "open"
   })
 }
 

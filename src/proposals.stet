@@ -17,7 +17,13 @@ pub fn add_routes(edit router: http.Router<Text>) {
   router.read("GET /candidates", show_candidates)
   router.read("GET /proposals", list)
   router.query("GET /proposals/:id", show)
-  router.change("POST /proposals/:id/approve", approve)
+
+  // An approval may name every service, with each character escaped, and looks at all of their
+  // groups.
+  router.with(
+    http.Options { max_body: 1 << 21, cpu: 10s },
+    group => group.change("POST /proposals/:id/approve", approve),
+  )
 
   // One proposal may bring in a whole set of the largest size.
   router.with(http.Options { max_body: 1 << 19 }, group => group.change("POST /proposals", draft))
@@ -115,16 +121,17 @@ data Contents is Row {
   changes: AsText<ChangeList>,
   before: AsText<CandidateSet>,
   after: AsText<CandidateSet>,
+  accepted_outage: AsText<List<Text>>?,
 }
 
 data Detail is Json { summary: format.Flat<ShownSummary>, contents: format.Flat<Contents> }
 
 fn show(engineer: SignedIn<Text>, edit tx: Tx, id: Int) -> Detail {
   summary = error.found(tx.find<Summary>(summaries(engineer), id))
-  contents = row.required(
-    tx.one<Contents>(
-      "select changes, before, after from {desk.proposals(engineer)} where id = {id}"
-    )
-  )
+  contents = row.required(tx.one<Contents>("""
+    select changes, before, after,
+      case when approver_id is not null then accepted_outage end as accepted_outage
+    from {desk.proposals(engineer)} where id = {id}
+    """))
   Detail { summary: format.Flat(ShownSummary.of(summary)), contents: format.Flat(contents) }
 }

@@ -1,6 +1,10 @@
 // Finds the groups that some ranges have between them, with each group just once.
 import ./ipv4 { Group, Range }
 
+pub spec fn is_in(group: Group, ranges: [Range]) -> Bool {
+  any range in ranges { range.first <= group <= range.last }
+}
+
 // The groups from `first` to `last`. Unlike a range, they needn't be a prefix.
 pub data Run { first: Group, last: Group }
 
