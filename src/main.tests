@@ -1197,9 +1197,16 @@ test "the database itself refuses an approval that ignores the list, as an older
 
 type Engineer = ann | bo
 type Host = Int where 1 <= it <= 3
+type ListSize = Int where 0 <= it <= 2
 
-// A draft makes 10.0.0.`host` the only candidate. `age` counts back from the newest proposal.
-type Action = draft(by: Engineer, host: Host) | approve(by: Engineer, age: u8) | crash
+// A draft makes 10.0.0.`host` the only candidate, or leaves none. `age` counts back from the newest
+// proposal. A list has the first `size` of `model_services`.
+type Action =
+  | draft(by: Engineer, host: Host?)
+  | approve(by: Engineer, age: u8, accepts: ListSize)
+  | put_list(by: Engineer, size: ListSize)
+  | crash
+
 type Actions = List<Action> where it.size <= 10
 
 data ModelProposal {
@@ -1208,6 +1215,48 @@ data ModelProposal {
   new_rp: Text,
   status: Text = "open",
   path: Text,
+  list: ModelList = ModelList {},  // The current one, until the approval.
+}
+
+// Each has just the group 239.0.0.1.
+const model_services = ["feeds", "tv"]
+
+data ModelList { version: Int = 0, author: Engineer = :ann, size: ListSize = 0 }
+
+fn ModelProposal.services_lost(self) -> ListSize {
+  if @old_rp != "none" and @new_rp == "none" { @list.size } else { 0 }
+}
+
+fn expect_impact_shown(client: TestClient, id: Int, proposal: ModelProposal) {
+  ModelProposal { old_rp, new_rp, list, .. } = proposal
+  moved = model_services[..if old_rp == new_rp { 0 } else { list.size }]
+  impact = client.get("{proposal.path}/impact")
+  if list.size == 0 {
+    expect is_refused(impact, 409, "no_services")
+  } else {
+    expect impact.int_at("services_version") == list.version
+    expect impact.text_at("changed_by") == list.author.name
+    lost = min(proposal.services_lost(), 1)
+    expect impact.json_at("services")
+      == "[{moved.map(name => affected(name, "NOC", 1, 1, lost)).join(",")}]"
+  }
+
+  if proposal.status == "stale" {
+    expect_no_stale_file(client.get("{proposal.path}/impact.csv"))
+  } else if list.size == 0 {
+    expect_no_impact(client, proposal.path)
+  } else {
+    rows = moved.map(name => "{name},NOC,239.0.0.1,239.0.0.1,{old_rp},{new_rp}")
+    expect_impact_file(client, id, rows.map(row => row[..]))
+  }
+
+  if proposal.status == "approved" {
+    expect client.get(proposal.path).int_at("accepted_outage.size") == proposal.services_lost()
+  }
+}
+
+fn json_of_rp(rp: Str) -> Text {
+  if rp == "none" { "null" } else { json.quote(rp) }
 }
 
 fn expect_shown(client: TestClient, proposals: [ModelProposal]) {
@@ -1228,10 +1277,9 @@ fn expect_shown(client: TestClient, proposals: [ModelProposal]) {
 
     preview = client.get("{proposal.path}/preview")
     expect preview.int_at("moves.size") == if old_rp == new_rp { 0 } else { 1 }
-    expect old_rp == new_rp or preview.text_at("moves.0.new_rp") == new_rp
-    expect old_rp == new_rp
-      or preview.json_at("moves.0.old_rp")
-        == if old_rp == "none" { "null" } else { json.quote(old_rp) }
+    expect old_rp == new_rp or preview.json_at("moves.0.new_rp") == json_of_rp(new_rp)
+    expect old_rp == new_rp or preview.json_at("moves.0.old_rp") == json_of_rp(old_rp)
+    expect_impact_shown(client, proposals.size - age, proposal)
   }
 }
 
@@ -1239,31 +1287,57 @@ test "each proposal keeps its own moves, and its status says what an approval do
   actions: Actions,
 ) {
   set_time_limit(5m)
+  compare_with_model(actions)
+}
+
+// Few of the generated runs get as far as an outage.
+test "the model agrees about an outage whose list grows" {
+  compare_with_model([
+    :draft(:ann, 1),
+    :approve(:bo, 0, 0),
+    :draft(:ann, none),
+    :put_list(:bo, 1),
+    :approve(:bo, 0, 0),
+    :put_list(:ann, 2),
+    :approve(:bo, 0, 1),
+    :approve(:bo, 0, 2),
+    :put_list(:bo, 0),
+    :crash,
+  ])
+}
+
+fn compare_with_model(actions: [Action]) {
   with_server(() => {
     (ann, bo) = two_engineers()
     clients = [ann, bo]
-    var proposals = List<ModelProposal>(), rp: Text = "none"
+    var proposals = List<ModelProposal>(), rp: Text = "none", list = ModelList {}
     for action in actions {
       match action {
         :draft(author, host) => {
-          var changes: List<Text> = [add("10.0.0.{host}", 1)]
+          new_rp = host.map(number => "10.0.0.{number}") else "none"
+          var changes: List<Text> = [
+            if host is none { `{"action":"set_hash_mask","length":30}` } else { add(new_rp, 1) },
+          ]
           if rp != "none" {
             changes.insert(0, json.object().put("action", "remove").put("address", rp).finish())
           }
 
           path = draft(clients[Int(author)], changes)
-          proposals.push(ModelProposal { author, old_rp: rp, new_rp: "10.0.0.{host}", path })
+          proposals.push(ModelProposal { author, old_rp: rp, new_rp, path, list })
         }
-        :approve(approver, age) => if not proposals.is_empty() {
+        :approve(approver, age, accepts) => if not proposals.is_empty() {
           at = proposals.size - 1 - Int(age) % proposals.size
           chosen = proposals[at]
-          reply = approve(clients[Int(approver)], chosen.path)
+          terms = if accepts == 0 { "" } else { accepting(model_services[..accepts]) }
+          reply = approve(clients[Int(approver)], chosen.path, terms)
           if chosen.status == "approved" {
             expect is_refused(reply, 409, "already_approved")
           } else if chosen.author == approver {
             expect is_refused(reply, 403, "own_proposal")
           } else if chosen.status == "stale" {
             expect is_refused(reply, 409, "stale")
+          } else if accepts < chosen.services_lost() {
+            expect is_outage(reply, model_services[accepts])
           } else {
             expect reply.status() == 200
             rp = chosen.new_rp
@@ -1272,6 +1346,14 @@ test "each proposal keeps its own moves, and its status says what an approval do
             }
 
             proposals[at].status = "approved"
+          }
+        }
+        :put_list(author, size) => {
+          listed = model_services[..size].reversed().map(name => service(name, ["239.0.0.1"]))
+          expect put_services(clients[Int(author)], list.version, listed).status() == 200
+          list = ModelList { version: list.version + 1, author, size }
+          for edit proposal in proposals {
+            if proposal.status != "approved" { proposal.list = list }
           }
         }
         :crash => {
