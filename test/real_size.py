@@ -1,5 +1,7 @@
 #!/usr/bin/env python3
 """Drives the built server with the largest inputs, and compares its moves with a plain model."""
+import csv
+import io
 import json
 import os
 import random
@@ -7,18 +9,20 @@ import subprocess
 import time
 import urllib.error
 import urllib.request
+from collections import Counter
 from ipaddress import ip_address, ip_network
 
 URL = os.environ["URL"]
 HEADER = b"first_group,last_group,old_rp,new_rp\r\n"
 
 
-def send(token, path, body=None):
+def send(token, path, body=None, method=None):
     headers = {"content-type": "application/json"}
     if token:
         headers["authorization"] = f"Bearer {token}"
-    data = None if body is None else json.dumps(body).encode()
-    return urllib.request.urlopen(urllib.request.Request(URL + path, data, headers), timeout=120)
+    data = body if body is None or isinstance(body, bytes) else json.dumps(body).encode()
+    request = urllib.request.Request(URL + path, data, headers, method=method)
+    return urllib.request.urlopen(request, timeout=120)
 
 
 def call(token, path, body=None):
@@ -134,6 +138,108 @@ def largest_set(ann, bo):
     assert call(bo, proposal + "/approve", {}) == {"version": 6}
 
 
+def read_in_time(token, path, body=None, method=None):
+    started = time.time()
+    with send(token, path, body, method) as reply:
+        contents = reply.read()
+    seconds = time.time() - started
+    print(f"{path}: {len(contents)} bytes, {seconds:.2f} s")
+    assert seconds < 10
+    return contents
+
+
+def put_services(token, services):
+    new = {"version": call(token, "/services")["version"], "services": services}
+    body = json.dumps(new, separators=(",", ":"), ensure_ascii=False).encode()
+    print(f"{len(services)} services in {len(body)} bytes")
+    read_in_time(token, "/services", body, "PUT")
+
+
+def read_moves(token, proposal, groups):
+    """Returns the old and new RP of each group in a range that moves."""
+    with send(token, f"{proposal}/moves.csv?groups={groups}") as reply:
+        rows = list(csv.reader(io.TextIOWrapper(reply)))[1:]
+    return {
+        group: (old, new)
+        for first, last, old, new in rows
+        for group in range(int(ip_address(first)), int(ip_address(last)) + 1)
+    }
+
+
+def check_impact(token, proposal, services, moves):
+    """Checks the report and the file against the moves, and returns the number of rows."""
+    in_use, rows, affected = set(), [], []
+    for service in sorted(services, key=lambda each: each["name"]):
+        labels = [service["name"], service["owner"]]
+        groups = {int(group) for each in service["ranges"] for group in ip_network(each)}
+        in_use |= groups
+        moved = sorted(group for group in groups if group in moves)
+        if moved:
+            lost = sum(moves[group][1] == "none" for group in moved)
+            affected.append(labels + [len(groups), len(moved), lost])
+        for group in moved:
+            if group - 1 in groups and moves.get(group - 1) == moves[group]:
+                rows[-1][2] = group
+            else:
+                rows.append([labels, group, group])
+
+    report = json.loads(read_in_time(token, f"{proposal}/impact"))
+    pairs = Counter(moves[group] for group in in_use if group in moves)
+    assert (report["groups"], report["moved"]) == (len(in_use), sum(pairs.values()))
+    totals = {(t["old_rp"] or "none", t["new_rp"] or "none"): t["groups"] for t in report["totals"]}
+    assert totals == pairs
+    assert [list(each.values()) for each in report["services"]] == affected
+
+    file = io.TextIOWrapper(io.BytesIO(read_in_time(token, f"{proposal}/impact.csv")), "utf-8")
+    assert next(file) == "service,owner,first_group,last_group,old_rp,new_rp\n"
+    for (labels, first, last), row in zip(rows, csv.reader(file), strict=True):
+        assert row == [*labels, str(ip_address(first)), str(ip_address(last)), *moves[first]]
+    return len(rows)
+
+
+def largest_impacts(ann, bo):
+    """Replaces 100 tied candidates with 100 others. Each has all of a /14, and 99 of its groups."""
+    rng, used, start = random.Random(2), "224.0.0.0/14", ip_address("224.0.0.0")
+
+    def scattered(count):
+        return [str(start + offset) for offset in rng.sample(range(1 << 18), count)]
+
+    def additions(network):
+        return [add(f"{network}.{n}.{n}.{n}", 1, scattered(99) + [used]) for n in range(100, 200)]
+
+    def removals(network):
+        return [{"action": "remove", "address": f"{network}.{n}.{n}.{n}"} for n in range(100, 200)]
+
+    start_again(ann, bo)
+    hash_each_group = {"action": "set_hash_mask", "length": 32}
+    call(bo, draft(ann, additions(100) + [hash_each_group]) + "/approve", {})
+    proposal = draft(ann, removals(100) + additions(192))
+    moves = read_moves(bo, proposal, used)
+
+    # This makes the longest file.
+    longest = [{"name": "📺" * 100, "owner": "📡" * 100, "ranges": [used]}]
+    put_services(ann, longest)
+    assert check_impact(bo, proposal, longest, moves) > 250_000
+
+    # These have nearly as many ranges as fit, and nearly as many groups as are allowed.
+    blocks = [[f"{start + 256 * n + 256 - (1 << 33 - length)}/{length}" for length in [25, 26, 27]]
+              for n in range(1000)]
+    most = [{"name": f"{n}", "owner": "o", "ranges": scattered(28) + blocks[n]} for n in range(1000)]
+    put_services(ann, most)
+    assert check_impact(bo, proposal, most, moves) > 240_000
+    read_in_time(bo, proposal + "/approve", {})
+    outage = draft(ann, removals(192))
+
+    # Each of these loses its RP, and their names take 1.2 MB when they're escaped.
+    names = [chr(0x1F300 + n) * 100 for n in range(1000)]
+    put_services(ann, [
+        {"name": name, "owner": "o", "ranges": [f"{start + 256 * n}/24"]}
+        for n, name in enumerate(names)
+    ])
+    read_in_time(bo, outage + "/approve", {"accept_outage": names})
+    assert call(bo, outage)["accepted_outage"] == names
+
+
 def wait_until_ready(server):
     for _ in range(600):
         assert server.poll() is None, "the server stopped"
@@ -157,6 +263,7 @@ def main():
         two_tied_over_every_group(ann, bo)
         long_search_that_finds_nothing(ann, bo)
         largest_set(ann, bo)
+        largest_impacts(ann, bo)
     finally:
         server.terminate()
         server.wait()
