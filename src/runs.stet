@@ -8,10 +8,31 @@ pub spec fn is_in(group: Group, ranges: [Range]) -> Bool {
 // The groups from `first` to `last`. Unlike a range, they needn't be a prefix.
 pub data Run { first: Group, last: Group }
 
+pub spec fn is_in_run(group: Group, runs: [Run]) -> Bool {
+  any run in runs { run.first <= group <= run.last }
+}
+
+spec fn are_in_order(runs: [Run]) -> Bool {
+  every at, run in runs {
+    run.first <= run.last and every earlier in 0..at { runs[earlier].last < run.first }
+  }
+}
+
 // Returns the ranges' groups as runs that are in order and don't overlap.
 pub fn merged(ranges: [Range]) -> List<Run> {
+  claim are_in_order(result)
+  claim every group: Group { is_in_run(group, result) == is_in(group, ranges) }
+
+  sorted = ranges.sorted_by(range => range.first)
   var runs = List<Run>()
-  for range in ranges.sorted_by(each_range => each_range.first) {
+  for done, range in sorted {
+    invariant are_in_order(runs)
+    invariant every run in runs {
+      every later in sorted[done..] { run.first <= later.first }
+    }
+
+    invariant every group: Group { is_in_run(group, runs) == is_in(group, sorted[..done]) }
+
     if runs.last() is some(previous) and range.first <= previous.last {
       runs[runs.size - 1].last = max(previous.last, range.last)
     } else {
@@ -22,16 +43,52 @@ pub fn merged(ranges: [Range]) -> List<Run> {
   runs
 }
 
+spec fn size_of(runs: [Run]) -> Int { runs.sum(run => run.last - run.first + 1) }
+
 // This doesn't list the groups, so it's quick however many there are.
 pub fn count_groups(ranges: [Range]) -> Int {
-  merged(ranges).sum(run => Int(run.last) - run.first + 1)
+  claim result == groups_in(ranges).size
+
+  runs = merged(ranges)
+  var count = 0
+  for done, run in runs {
+    invariant count == size_of(runs[..done])
+    invariant 0 <= count <= if done == 0 { 0 } else { Int(runs[done - 1].last) }
+
+    count += Int(run.last) - run.first + 1
+  }
+
+  count
+}
+
+pub spec fn is_ascending(groups: [Group]) -> Bool {
+  every at, group in groups {
+    every earlier in 0..at { groups[earlier] < group }
+  }
+}
+
+fn Run.groups(self) -> List<Group> {
+  require @first <= @last
+  claim is_ascending(result)
+  claim every group: Group { result.has(group) == (@first <= group <= @last) } by {
+    prove if @first <= group <= @last { result[group - @first] == group }
+  }
+
+  List.filled_by(Int(@last) - @first + 1, at => Group(@first + at))
 }
 
 // Returns the ranges' groups in order.
 pub fn groups_in(ranges: [Range]) -> List<Group> {
+  claim is_ascending(result) and result.size == size_of(merged(ranges))
+  claim every group: Group { result.has(group) == is_in(group, ranges) }
+
+  runs = merged(ranges)
   var groups = List<Group>()
-  for run in merged(ranges) {
-    for group in run.first..=run.last { groups.push(group) }
+  for done, run in runs {
+    invariant is_ascending(groups) and groups.size == size_of(runs[..done])
+    invariant every group: Group { groups.has(group) == is_in_run(group, runs[..done]) }
+
+    groups.append(run.groups())
   }
 
   groups

@@ -235,13 +235,63 @@ fn Bid.beats(self, other: Bid) -> Bool {
   (other.priority, @hash, @address.bits) > (@priority, other.hash, other.address.bits)
 }
 
+spec fn bid_of(candidate: Candidate, group: Group, mask_length: MaskLength) -> Bid {
+  Bid {
+    priority: candidate.priority,
+    hash: hash(group, mask_length, candidate.address),
+    address: candidate.address,
+  }
+}
+
+spec fn better_of(leader: Bid?, bid: Bid) -> Bid? {
+  if leader is some(best) and not bid.beats(best) { best } else { bid }
+}
+
+spec fn best_bid(candidates: [Candidate], group: Group, mask_length: MaskLength) -> Bid? {
+  claim if result is some(best) {
+    any candidate in candidates {
+      covers(candidate, group) and best == bid_of(candidate, group, mask_length)
+    }
+  }
+
+  claim every candidate in candidates {
+    if covers(candidate, group) {
+      result is some(best) and not bid_of(candidate, group, mask_length).beats(best)
+    }
+  }
+
+  last = candidates.last() else return none
+  leader = best_bid(candidates[..candidates.size - 1], group, mask_length)
+  if covers(last, group) { better_of(leader, bid_of(last, group, mask_length)) } else { leader }
+}
+
+proof fn best_bid_is_selected(set: CandidateSet, group: Group) {
+  claim best_bid(set.candidates, group, set.hash_mask_length)?.address == set.select(group)
+}
+
 // Returns each group's RP, for groups that are in order. `select` looks at every range for each
 // group, which takes too long for many scattered groups. This looks at each range once.
 pub fn CandidateSet.select_each(self, groups: [Group]) -> List<Address?> {
   require groups.is_sorted()
+  claim result.size == groups.size
+  claim every at, group in groups { result[at] == @select(group) }
 
   var best = List<Bid?>.filled(groups.size, none)
-  for candidate in @candidates { candidate.bid(groups, @hash_mask_length, edit best) }
+  for done, candidate in @candidates {
+    invariant best.size == groups.size
+    invariant every at, group in groups {
+      best[at] == best_bid(@candidates[..done], group, @hash_mask_length)
+    }
+
+    candidate.bid(groups, @hash_mask_length, edit best)
+  }
+
+  prove every group in groups {
+    best_bid(@candidates, group, @hash_mask_length)?.address == @select(group)
+  } by {
+    best_bid_is_selected(self, group)
+  }
+
   best.map(bid => bid?.address)
 }
 
@@ -249,11 +299,40 @@ pub fn CandidateSet.select_each(self, groups: [Group]) -> List<Address?> {
 // far.
 fn Candidate.bid(self, groups: [Group], mask_length: MaskLength, edit best: [Bid?]) {
   require groups.is_sorted(), best.size == groups.size
+  claim every at, group in groups {
+    best[at]
+      == if covers(self, group) {
+        better_of((old best)[at], bid_of(self, group, mask_length))
+      } else {
+        (old best)[at]
+      }
+  }
 
-  for run in runs.merged(@ranges) {
+  covered = runs.merged(@ranges)
+  for done, run in covered {
+    invariant every at, group in groups {
+      best[at]
+        == if runs.is_in_run(group, covered[..done]) {
+          better_of((old best)[at], bid_of(self, group, mask_length))
+        } else {
+          (old best)[at]
+        }
+    }
+
+    spec earlier = best
     from = groups.partition_point(group => group < run.first)
     upto = groups.partition_point(group => group <= run.last)
+    prove every at, group in groups { (from <= at < upto) == (run.first <= group <= run.last) }
     for at in from..upto {
+      invariant every other, group in groups {
+        best[other]
+          == if from <= other < at {
+            better_of(earlier[other], bid_of(self, group, mask_length))
+          } else {
+            earlier[other]
+          }
+      }
+
       bid = Bid {
         priority: @priority,
         hash: hash(groups[at], mask_length, @address),
