@@ -28,6 +28,11 @@ pub proof fn changes_read_back(list: ChangeList) {
 pub type ServiceList = distinct List<Service>
 pub ServiceList is Json { is_saved = true }
 
+// The list is stored as JSON, and is read back as it was.
+pub proof fn services_read_back(list: ServiceList) {
+  claim json.try_decode<ServiceList>(json.encode(list)) == list
+}
+
 // One version of the list of services. Version 0 is empty, and has no author.
 pub data Listing is Row {
   services_version: Int = 0,
@@ -124,11 +129,19 @@ pub fn replace_services(
   version: Int,
   wanted: [Service],
 ) -> Int {
-  saved = update(edit tx, author, none, (desk, who) => desk.replace_services(who, version, wanted))
+  saved =
+    update(edit tx, author, none, (desk, who, _) => desk.replace_services(who, version, wanted))
   saved.listing.services_version
 }
 
 fn Desk.replace_services(edit self, author_id: Str, version: Int, wanted: [Service]) {
+  // The list is kept as it was sent, and no proposal goes stale.
+  claim if succeeds {
+    version == (old @listing).services_version and @listing.services.value.value == wanted
+  }
+
+  claim @current == old @current
+
   services.check(wanted)
   if version != @listing.services_version { fail services_changed_error() }
 
@@ -142,7 +155,7 @@ fn Desk.replace_services(edit self, author_id: Str, version: Int, wanted: [Servi
 // Returns the new proposal's id.
 pub fn draft(edit tx: Tx, author: SignedIn<Text>, title: Str, wanted: [Change]) -> Int {
   id = db_group.next_id(edit tx, "proposal (id)")
-  _ = update(edit tx, author, id, (desk, who) => desk.draft(who, title, wanted))
+  _ = update(edit tx, author, id, (desk, who, _) => desk.draft(who, title, wanted))
   id
 }
 
@@ -193,12 +206,12 @@ spec fn Terms.accept(self, proposal: Proposal, listing: Listing) -> Bool {
 // Applies the proposal, and returns the new current set.
 pub fn approve(edit tx: Tx, approver: SignedIn<Text>, id: Int, terms: Terms) -> Current {
   now = Clock.now()
-  update(edit tx, approver, id, (desk, who) => desk.approve(who, terms, now)).current
+  update(edit tx, approver, id, terms, (desk, who, given) => desk.approve(who, given, now)).current
 }
 
 // Fails if the approval would be refused whatever its terms, and changes nothing.
 pub fn check_approver(edit tx: Tx, approver: SignedIn<Text>, id: Int) {
-  _ = update(edit tx, approver, id, (desk, who) => desk.check_approver(who))
+  _ = update(edit tx, approver, id, (desk, who, _) => desk.check_approver(who))
 }
 
 fn Desk.approve(edit self, approver_id: Str, terms: Terms, now: Moment) {
@@ -214,14 +227,28 @@ fn Desk.approve(edit self, approver_id: Str, terms: Terms, now: Moment) {
     @proposal is some(approved) and approved.approver_id is not none
   }
 
+  // It records just the services that lost an RP, whatever else the approver named.
+  claim if succeeds and @proposal is some(approved) {
+    every name in approved.accepted_outage.value {
+      any service in @listing.services.value.value {
+        service.name == name
+          and impact.loses_rp(service, approved.before.value, approved.after.value)
+      }
+    }
+  }
+
   // A proposal's status says how a second engineer's approval ends. The database sees to it that
   // the set never changes without its version.
   claim if old @proposal is some(waiting) and waiting.author_id != approver_id {
     match status_of(waiting.approver_id, waiting.base_version, (old @current).version) {
-      :open => succeeds
-        or not terms.fit(old @listing)
-        or not terms.accept(waiting, old @listing)
-        or waiting.before != (old @current).candidate_set
+      :open => waiting.before != (old @current).candidate_set
+        or if not terms.fit(old @listing) {
+          fails error.Error { code: "services_changed", .. }
+        } else if not terms.accept(waiting, old @listing) {
+          fails error.Error { code: "outage", .. }
+        } else {
+          succeeds
+        }
       :approved => fails error.Error { code: "already_approved", .. }
       :stale => fails error.Error { code: "stale", .. }
     }
@@ -266,7 +293,8 @@ fn update(
   edit tx: Tx,
   caller: SignedIn<Text>,
   id: Int?,
-  change: pure fn(edit Desk, Str) fails error.Error,
+  terms: Terms = Terms {},
+  change: pure fn(edit Desk, Str, Terms) fails error.Error,
 ) -> Desk {
   unloaded = Desk {
     current: Current { version: 0, candidate_set: AsText(CandidateSet.empty()) },
@@ -284,7 +312,7 @@ fn update(
         groups.add(db_group.key(["{proposal_id}"]), edit desk.proposal, proposal_table, _ => true)
       }
     },
-    desk => keep_rules(edit desk, caller.id, change),
+    desk => keep_rules(edit desk, caller.id, terms, change),
   )
   saved
 }
@@ -302,7 +330,12 @@ fn proposal_table(edit stored: Proposal?, edit group: db_group.Tables) {
 }
 
 // These claims are proved for every `change` that the program passes.
-fn keep_rules(edit desk: Desk, who: Str, change: pure fn(edit Desk, Str) fails error.Error) {
+fn keep_rules(
+  edit desk: Desk,
+  who: Str,
+  terms: Terms,
+  change: pure fn(edit Desk, Str, Terms) fails error.Error,
+) {
   // A new proposal is by whoever drafts it, is against the current set, and isn't yet approved.
   claim if succeeds and (old desk).proposal is none and desk.proposal is some(drafted) {
     drafted.author_id == who and drafted.is_against(desk.current) and drafted.approver_id is none
@@ -340,7 +373,29 @@ fn keep_rules(edit desk: Desk, who: Str, change: pure fn(edit Desk, Str) fails e
     }
   }
 
-  change(edit desk, who)
+  // No approval takes the last RP from a group in use unless the approver named each of its
+  // services, going by the list that's locked with it.
+  claim if succeeds and is_approval(old desk, desk) and desk.proposal is some(approved) {
+    desk.listing == (old desk).listing
+      and terms.fit(desk.listing)
+      and every service in desk.listing.services.value.value {
+        if impact.loses_rp(
+          service,
+          (old desk).current.candidate_set.value,
+          desk.current.candidate_set.value,
+        ) {
+          terms.accept_outage.has(service.name) and approved.accepted_outage.value.has(service.name)
+        }
+      }
+  }
+
+  // The list never changes without a new version, which says who made it.
+  claim if succeeds and desk.listing != (old desk).listing {
+    desk.listing.services_version == (old desk).listing.services_version + 1
+      and desk.listing.services_author_id == who
+  }
+
+  change(edit desk, who, terms)
 }
 
 spec fn is_approval(was: Desk, now: Desk) -> Bool {
