@@ -10,7 +10,7 @@ import server/row
 import server/sheets
 import server/verbs { Verbs }
 import ./desk { Listing, Proposal }
-import ./impact { Line, Report, Survey }
+import ./impact { Report, Survey }
 import ./move_sheet
 import ./previews
 
@@ -39,10 +39,24 @@ fn load(engineer: SignedIn<Text>, id: Int) -> Loaded {
 
 // The list that the proposal's impact goes by.
 fn Loaded.listing(self) -> read Listing {
+  // A later list never reaches an approved proposal, and an old one never reaches any other.
+  claim if @proposal.approver_id is not none { result == @proposal.listing }
+  claim if @proposal.approver_id is none { result == @current_listing }
+
   if @proposal.approver_id is none { @current_listing } else { @proposal.listing }
 }
 
+spec fn Loaded.has_survey(self, surveyed: Survey) -> Bool {
+  surveyed.is_of(@proposal.before.value, @proposal.after.value, @listing().services.value.value)
+}
+
 fn Loaded.survey(self) -> Survey {
+  claim if @listing().services.value.value.is_empty() {
+    fails error.Error { status: 409, code: "no_services", .. }
+  } else {
+    succeeds and @has_survey(result)
+  }
+
   listed = @listing().services.value.value
 
   // An empty report would read as "nothing moves".
@@ -61,8 +75,24 @@ data Impact is Json {
 }
 
 fn show(engineer: SignedIn<Text>, request: Request, id: Int) -> Impact {
+  // The reply counts this proposal's moves, and says which list it went by.
+  claim if succeeds {
+    any load(_, loaded_id) returned loaded {
+      loaded_id == id
+        and result.base_version == loaded.proposal.base_version
+        and result.services_version == loaded.listing().services_version
+        and any surveyed: Survey {
+          loaded.has_survey(surveyed) and result.report.value.counts(surveyed)
+        }
+    }
+  }
+
   loaded = load(engineer, id)
   report = request.compute(() => loaded.survey().report())
+  prove any Loaded.survey(_) returned surveyed {
+    loaded.has_survey(surveyed) and report.counts(surveyed)
+  }
+
   listing = loaded.listing()
   Impact {
     base_version: loaded.proposal.base_version,
@@ -81,6 +111,18 @@ fn name_of(engineer_id: Text?) -> Text? {
 const rows_per_page = 1_000
 
 fn download(engineer: SignedIn<Text>, edit out: http.Stream, request: Request, id: Int) {
+  // The file has this proposal's moves, and is only begun if the proposal is approved or open.
+  claim before send_file(_, sent) {
+    any load(_, loaded_id) returned loaded { loaded_id == id and loaded.has_survey(sent) }
+  }
+
+  claim before http.Stream.send_with(_, _, _) {
+    any load(_, _) returned loaded {
+      loaded.proposal.approver_id is not none
+        or loaded.proposal.base_version == loaded.current_version
+    }
+  }
+
   // Everything is read here, so a download that's under way outlasts an approval or a new list.
   loaded = load(engineer, id)
   proposal = loaded.proposal
@@ -89,11 +131,19 @@ fn download(engineer: SignedIn<Text>, edit out: http.Stream, request: Request, i
   }
 
   survey = request.compute(() => loaded.survey())
+  prove any Loaded.survey(_) returned found { found == survey and loaded.has_survey(found) }
+  prove loaded.has_survey(survey)
   file = sheets.download("proposal-{id}-impact.csv", csv.Writer.for_programs(','))
-  out.send_with(file, to => send_file(edit to, survey.lines()))
+  out.send_with(file, to => send_file(edit to, survey))
 }
 
-fn send_file(edit to: http.BodyWriter, lines: [Line]) {
+fn send_file(edit to: http.BodyWriter, survey: Survey) {
+  // No moves are sent to someone who has lost their session since the download began.
+  claim before http.BodyWriter.add(_, sent) {
+    sent == move_sheet.impact_header or last http.BodyWriter.still_signed_in returned :yes
+  }
+
+  lines = survey.lines()
   to.add(move_sheet.impact_header)
   for page in lines.chunks(rows_per_page) {
     previews.add_if_signed_in(edit to, move_sheet.impact_rows(page))
