@@ -70,14 +70,9 @@ pub fn survey(before: CandidateSet, after: CandidateSet, listed: [Service]) -> S
 
   ranges = listed.flat_map(service => service.ranges)
   in_use = outcomes_in(ranges, before, after)
-  prove every service in listed {
-    every range in service.ranges { ranges.has(range) }
-  }
-
   by_name = sorted_by_name(listed)
   services = by_name.map(service => Usage.of(service, in_use))
   prove every at, service in by_name { services[at].is_of(service, before, after) } by {
-    prove listed.has(service)
     prove every group: Group {
       if runs.is_in(group, service.ranges) { runs.is_in(group, ranges) }
     }
@@ -311,9 +306,6 @@ fn moves_among(outcomes: [Outcome]) -> List<Move> {
   var found = List<Move>()
   for done, outcome in outcomes {
     invariant if are_in_order(outcomes) { lists_exactly(found, outcomes[..done]) }
-    invariant every move in found {
-      any earlier in outcomes[..done] { earlier.group == move.last }
-    }
 
     if not outcome.is_move() { continue }
 

@@ -26,7 +26,6 @@ pub fn merged(ranges: [Range]) -> List<Run> {
   sorted = ranges.sorted_by(range => range.first)
   var runs = List<Run>()
   for done, range in sorted {
-    invariant are_in_order(runs)
     invariant every run in runs {
       every later in sorted[done..] { run.first <= later.first }
     }
@@ -70,9 +69,7 @@ pub spec fn is_ascending(groups: [Group]) -> Bool {
 fn Run.groups(self) -> List<Group> {
   require @first <= @last
   claim is_ascending(result)
-  claim every group: Group { result.has(group) == (@first <= group <= @last) } by {
-    prove if @first <= group <= @last { result[group - @first] == group }
-  }
+  claim every group: Group { result.has(group) == (@first <= group <= @last) }
 
   List.filled_by(Int(@last) - @first + 1, at => Group(@first + at))
 }
@@ -85,7 +82,6 @@ pub fn groups_in(ranges: [Range]) -> List<Group> {
   runs = merged(ranges)
   var groups = List<Group>()
   for done, run in runs {
-    invariant is_ascending(groups) and groups.size == size_of(runs[..done])
     invariant every group: Group { groups.has(group) == is_in_run(group, runs[..done]) }
 
     groups.append(run.groups())

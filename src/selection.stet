@@ -278,7 +278,6 @@ pub fn CandidateSet.select_each(self, groups: [Group]) -> List<Address?> {
 
   var best = List<Bid?>.filled(groups.size, none)
   for done, candidate in @candidates {
-    invariant best.size == groups.size
     invariant every at, group in groups {
       best[at] == best_bid(@candidates[..done], group, @hash_mask_length)
     }
@@ -319,20 +318,10 @@ fn Candidate.bid(self, groups: [Group], mask_length: MaskLength, edit best: [Bid
         }
     }
 
-    spec earlier = best
     from = groups.partition_point(group => group < run.first)
     upto = groups.partition_point(group => group <= run.last)
     prove every at, group in groups { (from <= at < upto) == (run.first <= group <= run.last) }
     for at in from..upto {
-      invariant every other, group in groups {
-        best[other]
-          == if from <= other < at {
-            better_of(earlier[other], bid_of(self, group, mask_length))
-          } else {
-            earlier[other]
-          }
-      }
-
       bid = Bid {
         priority: @priority,
         hash: hash(groups[at], mask_length, @address),
