@@ -1108,7 +1108,10 @@ test "an outage is approved only if each service that it hits is named" {
     rows = stored_rows()
     expect is_refused(approve(ann, outage), 403, "own_proposal")
     expect is_refused(approve(bo, outage, `{"services_version":0}`), 409, "services_changed")
-    expect is_outage(approve(bo, outage), "feeds")
+    for nothing in ["", "\{}", `{"services_version":null,"accept_outage":null}`] {
+      expect is_outage(approve(bo, outage, nothing), "feeds")
+    }
+
     expect is_outage(approve(bo, outage, accepting(["feeds"])), "tv")
     expect is_outage(approve(bo, outage, accepting(["tv", "tv", "Feeds", "", "\u{0}"])), "feeds")
     expect stored_rows() == rows and bo.get("/candidates").int_at("version") == 2

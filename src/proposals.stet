@@ -21,7 +21,7 @@ pub fn add_routes(edit router: http.Router<Text>) {
   // An approval may name every service, with each character escaped, and looks at all of their
   // groups.
   router.with(
-    http.Options { max_body: 1 << 21, cpu: 10s },
+    http.Options { max_body: 1 << 21, cpu: 10s, accepts_null_as_empty: true },
     group => group.change("POST /proposals/:id/approve", approve),
   )
 
