@@ -47,7 +47,8 @@ fn Loaded.listing(self) -> read Listing {
 }
 
 spec fn Loaded.has_survey(self, surveyed: Survey) -> Bool {
-  surveyed.is_of(@proposal.before.value, @proposal.after.value, @listing().services.value.value)
+  listed = @listing().services.value.value
+  not listed.is_empty() and surveyed.is_of(@proposal.before.value, @proposal.after.value, listed)
 }
 
 fn Loaded.survey(self) -> Survey {
@@ -122,6 +123,10 @@ fn download(engineer: SignedIn<Text>, edit out: http.Stream, request: Request, i
         or loaded.proposal.base_version == loaded.current_version
     }
   }
+
+  // Nothing else writes to it.
+  claim never uses http.BodyWriter.add except [send_file]
+  claim never uses http.BodyWriter.add_now
 
   // Everything is read here, so a download that's under way outlasts an approval or a new list.
   loaded = load(engineer, id)
