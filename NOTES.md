@@ -1,24 +1,26 @@
 # Notes
 
 ## Open questions about the spec
-None.
+- **Is it right that approving a corrected proposal takes its `revision`?** The ticket for corrections doesn't ask for that. But without it, an author could replace the changes after a second engineer has previewed them, and the approval would apply what nobody reviewed, against rule 5. So rule 5 is kept, and a proposal that was never corrected is approved as before.
+- **Should a download's name say which revision it's of?** The ticket doesn't rename them, so a file from before a correction has the same name as one from after it.
 
 ## Rules that must always hold
 1. A group that any candidate covers gets exactly one RP: the lowest priority, then the highest hash, then the highest address. The order of the candidates never matters.
 2. The hash is the bootstrap formula, with 32-bit wraparound, modulo 2^31.
 3. A preview lists every group that will move, with its true old and new RP, and no group that stays. `moves.csv` lists the same. Both cover groups that aren't in use.
 4. A preview changes nothing.
-5. An approval applies exactly what was previewed, and only if the candidate set is still the one that it was previewed against.
+5. An approval applies exactly what was previewed, and only if the candidate set is still the one that it was previewed against. So it never applies another revision than the approver's.
 6. The candidate set changes only when an engineer other than the author approves a proposal.
 7. Only an engineer who is signed in sees or changes anything.
-8. A proposal's `after` is its `before` with just its `changes` made.
+8. A proposal's `after` is its `before` with just its `changes` made. Nothing of an earlier revision is left in it.
 9. A set never lists an address twice, and is read back as it was stored.
-10. A proposal is shown as `open` exactly when a second engineer can approve it, if they accept any outage that it causes.
+10. A proposal is shown as `open` exactly when a second engineer can approve it, if they give its revision and accept any outage that it causes.
 11. A newly added admin can disable every earlier admin, and no earlier admin can disable them.
-12. A whole file named `proposal-ID-moves.csv` lists every move of that proposal, which was open or approved when the download began.
+12. A whole file named `proposal-ID-moves.csv` lists every move of that proposal as it was when the download began, which was open or approved.
 13. An impact report and its file count and list exactly the preview's moves among the groups in use, which are those in any service's ranges.
 14. No approval takes the last RP from a group in use unless the approver named each of its services, even if the list of services changes at that moment.
-15. An approved proposal's impact never changes.
+15. An approved proposal never changes, and nor does its impact.
+16. Only its author can correct a proposal.
 
 ## Other rules that a user would notice
 - A longer range doesn't win first. Every candidate that covers a group is compared, as in RFC 2362, so routers that follow RFC 7761 can choose another RP where ranges of different lengths overlap.
@@ -26,9 +28,14 @@ None.
 - The set starts empty. Proposals add and remove candidates too, so no change skips the second engineer.
 - A proposal can change a group range's mask or the hash mask, which starts at 30 bits.
 - A proposal is tied to the set that it was drafted on. Every preview is against that set, and the approval checks it. A proposal that nobody previewed can be approved.
-- A proposal goes stale as soon as any other is approved, even if the set later changes back. It can't be edited, withdrawn or refreshed, so draft another.
+- A proposal goes stale as soon as any other is approved, even if the set later changes back. It can't then be corrected or refreshed, so draft another. No proposal can be withdrawn.
+- A correction replaces an open proposal's title and all of its changes, which are made to its `before`, with a draft's rules and limits. The proposal keeps its id, `author`, `drafted_at`, `base_version` and `before`.
+- Every proposal starts at `revision` 1, and each correction adds 1, even if nothing differs. Earlier revisions aren't kept.
+- A correction is refused first with 404 for an unknown id, then with 400 for a body that isn't a draft's, then for `already_approved`, `not_author` (even for an admin) or `stale`, and last with 400 for a change that can't be made.
+- An approval is of revision 1 unless it gives a `revision`. If that isn't the proposal's, it gets 409 `proposal_changed`, which doesn't say what the revision is now.
+- A corrected proposal's preview and impact report show the `revision` that they're of, so a correction between two pages can be seen. Those of revision 1 leave it out.
 - Any proposal can be previewed. An open one can be downloaded, and so can an approved one, however many were approved after it.
-- A stale proposal's download, narrowed or not, is refused with 409 `stale`, as a JSON error with no part of a file. One that's under way runs to its end if the proposal goes stale meanwhile.
+- A stale proposal's download, narrowed or not, is refused with 409 `stale`, as a JSON error with no part of a file. One that's under way runs to its end if the proposal goes stale or is corrected meanwhile, with the moves that it began with.
 - A download that `?groups=` narrows is named `proposal-ID-moves-only-FIRST_LENGTH.csv`, from the prefix's first address and its length. With no `?groups=`, or with 224.0.0.0/4, it's `proposal-ID-moves.csv`.
 - A proposal's changes are made in order. Adding a candidate that exists, or updating or removing one that doesn't, refuses the whole draft. A proposal that moves no group is allowed.
 - A group that gains its first RP or loses its last is a move. The missing RP is null in JSON, and `none` in CSV.
@@ -43,7 +50,7 @@ None.
 - An open or stale proposal's impact uses the current list, and an approved one's uses the list as it was at the approval. If that list is empty, the report and its file get 409 `no_services`.
 - The rules for downloading a stale proposal, or as a disabled engineer, apply to `impact.csv` too, and `stale` comes before `no_services`. A service's neighboring groups that make the same move always share a row there.
 - An impact report and its file answer within 10 seconds at the limits.
-- An approval is refused first for `already_approved`, `own_proposal` or `stale`, then with 400 for a body that can't be read or has an unknown field, then for `services_changed`, and last for `outage`. That names the first service by name that isn't accepted.
+- An approval is refused first for `already_approved`, `own_proposal` or `stale`, then with 400 for a body that can't be read or has an unknown field, then for `services_changed`, then for `outage`, and last for `proposal_changed`. An `outage` names the first service by name that isn't accepted.
 - An approval's body may have 2 MiB, so that it can name every service however the names are escaped.
 - `accepted_outage` has just the services that lost an RP, whatever else the approver named. A proposal that isn't approved doesn't show it.
 - Every engineer sees every proposal. An admin is an engineer too. A name may be an email address, but the desk sends no mail.
