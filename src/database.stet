@@ -105,5 +105,6 @@ pub Migrations is db.Schema {
         or new.services_version = (select services_version from current_services)
         """,
     ),
+    db.step("add_revision", "alter table proposal add column revision bigint not null default 1"),
   ]
 }

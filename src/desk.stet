@@ -49,6 +49,7 @@ pub data Proposal is Row {
   base_version: Int,
   before: AsText<CandidateSet>,
   after: AsText<CandidateSet>,
+  revision: Int = 1,
   approver_id: Text? = none,
   approved_at: Moment? = none,
 

@@ -1196,6 +1196,25 @@ test "the database itself refuses an approval that ignores the list, as an older
   })
 }
 
+// ## Revisions and corrections
+
+test "every proposal starts at revision 1, including those already stored" {
+  test_db.run(
+    main,
+    database.Migrations.steps[..13],
+    settings: ["ADMIN_NAME=admin", "ADMIN_PASSWORD=secret of admin"],
+    inserts: [rows_from_before_services],
+    () => {
+      admin = signed_in("admin")
+      expect draft(admin, [add("10.0.0.2", 10)]) == "/proposals/3"
+      for at in 0..3 {
+        expect admin.get("/proposals").int_at("items.{at}.revision") == 1
+        expect admin.get("/proposals/{at + 1}").int_at("revision") == 1
+      }
+    },
+  )
+}
+
 // ## Against a plain model
 
 type Engineer = ann | bo

@@ -67,6 +67,7 @@ fn read_terms(body: http.Body, sent: http.Later<Terms>) -> Terms {
 
 data Summary is Row {
   id: Int,
+  revision: Int,
   title: Text,
   author: Text,
   drafted_at: Moment,
@@ -79,6 +80,7 @@ data Summary is Row {
 
 data ShownSummary is Json {
   id: Int,
+  revision: Int,
   title: Text,
   author: Text,
   drafted_at: Moment,
@@ -91,6 +93,7 @@ data ShownSummary is Json {
 fn ShownSummary.of(summary: Summary) -> ShownSummary {
   ShownSummary {
     id: summary.id,
+    revision: summary.revision,
     title: summary.title,
     author: summary.author,
     drafted_at: summary.drafted_at,
@@ -103,7 +106,7 @@ fn ShownSummary.of(summary: Summary) -> ShownSummary {
 
 fn summaries(engineer: SignedIn<Text>) -> sql.Rows<Summary> {
   """
-    select proposal.id, title, author.name as author, drafted_at, base_version,
+    select proposal.id, revision, title, author.name as author, drafted_at, base_version,
       (select version from {desk.current(engineer)}) as current_version,
       approver_id, approver.name as approver, approved_at
     from {desk.proposals(engineer)}
