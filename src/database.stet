@@ -106,5 +106,16 @@ pub Migrations is db.Schema {
         """,
     ),
     db.step("add_revision", "alter table proposal add column revision bigint not null default 1"),
+
+    // A copy from before corrections gives no revision, so it may only approve the first.
+    db.step(
+      "add_reviewed_revision",
+      """
+        alter table proposal
+          add column reviewed_revision bigint,
+          add constraint approval_is_of_revision
+            check (approver_id is null or coalesce(reviewed_revision, 1) = revision)
+        """,
+    ),
   ]
 }

@@ -53,8 +53,9 @@ pub data Proposal is Row {
   approver_id: Text? = none,
   approved_at: Moment? = none,
 
-  // These are empty until the approval. They're the list as it was then, and the names of its
-  // services that lost an RP.
+  // These are empty until the approval. They're any revision that the approver gave, the list as it
+  // was then, and the names of its services that lost an RP.
+  reviewed_revision: Int? = none,
   listing: Listing = Listing {},
   accepted_outage: AsText<List<Text>> = AsText([]),
 }
@@ -86,6 +87,14 @@ pub fn stale_error() -> error.Error {
 
 fn services_changed_error() -> error.Error {
   error.conflict("The list of services has changed. Read it again.", code: "services_changed")
+}
+
+// It doesn't give the revision, which an approver should only get along with what it does.
+fn proposal_changed_error() -> error.Error {
+  error.conflict(
+    "A corrected proposal is only approved with its current revision. Review it, and send that.",
+    code: "proposal_changed",
+  )
 }
 
 // The name is kept apart from the message, which is logged. `main.errors` puts it in the reply.
@@ -187,9 +196,18 @@ fn Desk.draft(edit self, author_id: Str, title: Str, wanted: [Change]) {
   }
 }
 
-// What an approver may add. `services_version` is that of the list that they reviewed, and
-// `accept_outage` names the services that may lose an RP.
-pub data Terms is Json { services_version: Int? = none, accept_outage: List<Text> = [] }
+// What an approver may add. `revision` and `services_version` are those of the proposal and the
+// list that they reviewed, and `accept_outage` names the services that may lose an RP.
+pub data Terms is Json {
+  revision: Int? = none,
+  services_version: Int? = none,
+  accept_outage: List<Text> = [],
+}
+
+// An approver who gives no revision can only be taken to have seen the first.
+spec fn Terms.are_for(self, proposal: Proposal) -> Bool {
+  @revision == proposal.revision or (@revision is none and proposal.revision == 1)
+}
 
 spec fn Terms.fit(self, listing: Listing) -> Bool {
   @services_version is none or @services_version == listing.services_version
@@ -223,7 +241,8 @@ fn Desk.approve(edit self, approver_id: Str, terms: Terms, now: Moment) {
       and waiting.author_id != approver_id
       and waiting.is_against(old @current)
       and terms.fit(old @listing)
-      and terms.accept(waiting, old @listing))
+      and terms.accept(waiting, old @listing)
+      and terms.are_for(waiting))
   claim if succeeds {
     @proposal is some(approved) and approved.approver_id is not none
   }
@@ -247,6 +266,8 @@ fn Desk.approve(edit self, approver_id: Str, terms: Terms, now: Moment) {
           fails error.Error { code: "services_changed", .. }
         } else if not terms.accept(waiting, old @listing) {
           fails error.Error { code: "outage", .. }
+        } else if not terms.are_for(waiting) {
+          fails error.Error { code: "proposal_changed", .. }
         } else {
           succeeds
         }
@@ -267,8 +288,11 @@ fn Desk.approve(edit self, approver_id: Str, terms: Terms, now: Moment) {
     fail outage_error(missing)
   }
 
+  if (terms.revision else 1) != proposal.revision { fail proposal_changed_error() }
+
   proposal.approver_id = approver_id
   proposal.approved_at = now
+  proposal.reviewed_revision = terms.revision
   proposal.listing = @listing
   proposal.accepted_outage = AsText(outage)
   @current = Current { version: @current.version + 1, candidate_set: proposal.after }
@@ -357,6 +381,7 @@ fn keep_rules(
             ..was,
             approver_id: now.approver_id,
             approved_at: now.approved_at,
+            reviewed_revision: terms.revision,
             listing: (old desk).listing,
             accepted_outage: now.accepted_outage,
           }
@@ -372,6 +397,11 @@ fn keep_rules(
     } else {
       desk.current == (old desk).current
     }
+  }
+
+  // Nobody approves a revision other than the one that they reviewed.
+  claim if succeeds and is_approval(old desk, desk) and (old desk).proposal is some(was) {
+    terms.are_for(was)
   }
 
   // No approval takes the last RP from a group in use unless the approver named each of its

@@ -1049,6 +1049,8 @@ test "an approval's other refusals come before those for its body" {
 
     cases = [
       (`{"services_version":7}`, 409),
+      (`{"revision":7}`, 409),
+      (`{"revision":"1"}`, 400),
       (`{"services_version":"0"}`, 400),
       (`{"service_version":7}`, 400),
       ("yes", 400),
@@ -1213,6 +1215,37 @@ test "every proposal starts at revision 1, including those already stored" {
       }
     },
   )
+}
+
+fn of_revision(revision: Int) -> Text { json.object().put("revision", revision).finish() }
+
+test "an approval that gives a revision is refused unless it's the proposal's" {
+  with_server(() => {
+    (ann, bo) = two_engineers()
+    proposal = draft(ann, [add("10.0.0.1", 10)])
+    rows = stored_rows()
+    for revision in [-1, 0, 2] {
+      expect is_refused(approve(bo, proposal, of_revision(revision)), 409, "proposal_changed")
+    }
+
+    expect stored_rows() == rows
+    expect approve(bo, proposal, of_revision(1)).body == `{"version":1}`
+  })
+}
+
+test "the database itself refuses an approval that ignores the revision, as an older copy's does" {
+  with_server(() => {
+    (ann, bo) = two_engineers()
+    proposal = draft(ann, [add("10.0.0.1", 10)])
+    with db.Pool = db.new_pool(), db.Db = test_db.of_scene() {
+      expect db.execute("update proposal set revision = 2") == 1
+      expect db.execute(
+        "update proposal set approver_id = (select id from st_member where name = 'bo'), approved_at = now()"
+      ) fails error.Error { cause: :constraint("approval_is_of_revision"), .. }
+    }
+
+    expect approve(bo, proposal, of_revision(2)).status() == 200
+  })
 }
 
 // ## Against a plain model
