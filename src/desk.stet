@@ -78,6 +78,10 @@ pub fn status_of(approver_id: Text?, base_version: Int, current_version: Int) ->
   if base_version == current_version { :open } else { :stale }
 }
 
+fn already_approved_error() -> error.Error {
+  error.conflict("This proposal has already been approved.", code: "already_approved")
+}
+
 pub fn stale_error() -> error.Error {
   error.conflict(
     "The candidate set has changed since this proposal was drafted. Draft it again.",
@@ -179,13 +183,7 @@ fn Desk.draft(edit self, author_id: Str, title: Str, wanted: [Change]) {
   if @proposal is not none { panic("a new id already has a proposal") }
 
   before = @current.candidate_set.value
-  after = changes.applied_to(before, wanted) catch refusal {
-    fail error.with_field(
-      error.bad_request(refusal.problem.message),
-      "changes[{refusal.index}].address",
-    )
-  }
-
+  after = outcome_of(before, wanted)
   @proposal = Proposal {
     title,
     author_id,
@@ -194,6 +192,37 @@ fn Desk.draft(edit self, author_id: Str, title: Str, wanted: [Change]) {
     before: AsText(before),
     after: AsText(after),
   }
+}
+
+fn outcome_of(before: CandidateSet, wanted: [Change]) -> CandidateSet {
+  changes.applied_to(before, wanted) catch refusal {
+    fail error.with_field(
+      error.bad_request(refusal.problem.message),
+      "changes[{refusal.index}].address",
+    )
+  }
+}
+
+// Replaces the proposal's title and changes, and returns its new revision.
+pub fn correct(edit tx: Tx, author: SignedIn<Text>, id: Int, title: Str, wanted: [Change]) -> Int {
+  saved = update(edit tx, author, id, (desk, who, _) => desk.correct(who, title, wanted))
+  saved.proposal?.revision else panic("it was just corrected")
+}
+
+fn Desk.correct(edit self, author_id: Str, title: Str, wanted: [Change]) {
+  edit proposal = @proposal else fail error.not_found()
+  status = status_of(proposal.approver_id, proposal.base_version, @current.version)
+  if status is :approved { fail already_approved_error() }
+  if proposal.author_id != author_id {
+    fail error.new(403, "Only its author can correct a proposal.", code: "not_author")
+  }
+
+  if status is :stale { fail stale_error() }
+
+  proposal.after = AsText(outcome_of(proposal.before.value, wanted))
+  proposal.title = title
+  proposal.changes = AsText(ChangeList(copy wanted))
+  proposal.revision += 1
 }
 
 // What an approver may add. `revision` and `services_version` are those of the proposal and the
@@ -301,10 +330,7 @@ fn Desk.approve(edit self, approver_id: Str, terms: Terms, now: Moment) {
 fn Desk.check_approver(self, approver_id: Str) {
   proposal = @proposal else fail error.not_found()
   status = status_of(proposal.approver_id, proposal.base_version, @current.version)
-  if status is :approved {
-    fail error.conflict("This proposal has already been approved.", code: "already_approved")
-  }
-
+  if status is :approved { fail already_approved_error() }
   if proposal.author_id == approver_id {
     fail error.new(403, "Another engineer has to approve your proposal.", code: "own_proposal")
   }
@@ -366,13 +392,15 @@ fn keep_rules(
     drafted.author_id == who and drafted.is_against(desk.current) and drafted.approver_id is none
   }
 
-  // The changes that an approver reads are all that a proposal does.
-  claim if succeeds and (old desk).proposal is none and desk.proposal is some(drafted) {
-    changes.is_outcome(drafted.after.value, drafted.before.value, drafted.changes.value.value)
+  // The changes that an approver reads are all that a proposal does, in any revision.
+  claim if succeeds and desk.proposal is some(now) {
+    if (old desk).proposal is none or is_correction(old desk, desk) {
+      changes.is_outcome(now.after.value, now.before.value, now.changes.value.value)
+    }
   }
 
-  // A proposal is never edited or removed, so its preview stays true. An approval keeps the list of
-  // services as it is then, and is final.
+  // A proposal is never removed, and only edited under a new revision, so a revision's preview
+  // stays true. An approval keeps the list of services as it is then.
   claim if succeeds and (old desk).proposal is some(was) {
     desk.proposal is some(now)
       and now
@@ -385,9 +413,27 @@ fn keep_rules(
             listing: (old desk).listing,
             accepted_outage: now.accepted_outage,
           }
+        } else if is_correction(old desk, desk) {
+          Proposal {
+            ..was,
+            title: now.title,
+            changes: now.changes,
+            after: now.after,
+            revision: was.revision + 1,
+          }
         } else {
           was
         }
+  }
+
+  // An approved proposal never changes.
+  claim if succeeds and (old desk).proposal is some(was) and was.approver_id is not none {
+    desk.proposal == was
+  }
+
+  // Only its author corrects a proposal, and only while it's open.
+  claim if succeeds and is_correction(old desk, desk) and (old desk).proposal is some(was) {
+    was.author_id == who and was.approver_id is none and was.base_version == desk.current.version
   }
 
   // The set changes only by an approval, and an approval applies just what was previewed.
@@ -427,6 +473,12 @@ fn keep_rules(
   }
 
   change(edit desk, who, terms)
+}
+
+spec fn is_correction(was: Desk, now: Desk) -> Bool {
+  was.proposal is some(earlier)
+    and now.proposal is some(later)
+    and later.revision != earlier.revision
 }
 
 spec fn is_approval(was: Desk, now: Desk) -> Bool {

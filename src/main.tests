@@ -276,8 +276,12 @@ fn set_priority(address: Str, priority: Int) -> Text {
   json.object().put("action", "update").put("address", address).put("priority", priority).finish()
 }
 
+fn draft_body(changes: [Text], title: Str) -> Text {
+  "\{\"title\":\"{title}\",\"changes\":[{changes.join(",")}]}"
+}
+
 fn send_draft(author: TestClient, changes: [Text], title: Str = "CHG-1") -> Reply {
-  author.post("/proposals", "\{\"title\":\"{title}\",\"changes\":[{changes.join(",")}]}")
+  author.post("/proposals", draft_body(changes, title))
 }
 
 // Returns the new proposal's path.
@@ -1248,6 +1252,178 @@ test "the database itself refuses an approval that ignores the revision, as an o
   })
 }
 
+fn correct(author: TestClient, proposal: Str, changes: [Text], title: Str = "CHG-2") -> Reply {
+  author.put(proposal, draft_body(changes, title))
+}
+
+// Ann is the admin. Proposal 1 is approved, tv is listed, and her proposal 2 takes an RP from it.
+fn with_faulty_draft(scene: fn(TestClient, TestClient)) {
+  with_first_admin("ann", () => {
+    ann = signed_in("ann")
+    bo = add_engineer(ann, "bo")
+    as_deployed = draft(ann, [add("10.0.0.1", 10), add("10.0.0.2", 20, "239.0.0.0/8")])
+    expect approve(bo, as_deployed).status() == 200
+    tv = service("tv", ["232.1.1.1", "239.1.0.8/29"], owner: "Video")
+    expect put_services(ann, 0, [tv]).status() == 200
+    expect send_draft(ann, [removal], title: "Retire 10.0.0.1").int_at("id") == 2
+    scene(ann, bo)
+  })
+}
+
+const widening: Str = `{"action":"update","address":"10.0.0.2","ranges":["224.0.0.0/4"]}`
+
+fn expect_tv_impact(engineer: TestClient, moved: Int, lost: Int) {
+  expect engineer.get("/proposals/2/impact").json_at("services")
+    == "[{affected("tv", "Video", 9, moved, lost)}]"
+}
+
+test "a correction replaces a proposal's title and changes, and nothing else" {
+  with_faulty_draft((ann, bo) => {
+    drafted = bo.get("/proposals/2")
+    expect drafted.int_at("revision") == 1
+    expect_tv_impact(bo, moved: 9, lost: 1)
+    rival = draft(ann, [removal])
+    others = ["/candidates", "/services", "/proposals/1", rival]
+    bodies = others.map(path => bo.get(path).body)
+
+    wait(1h)
+    reply = correct(ann, "/proposals/2", [removal, widening], title: "Move to 10.0.0.2")
+    expect reply.status() == 200 and reply.body == `{"id":2,"revision":2}`
+    shown = bo.get("/proposals/2")
+    expect shown.text_at("status") == "open" and shown.text_at("title") == "Move to 10.0.0.2"
+    expect shown.json_at("changes") == "[{removal},{widening}]"
+    for field in ["id", "author", "drafted_at", "base_version", "before"] {
+      expect shown.json_at(field) == drafted.json_at(field)
+    }
+
+    expect shown.json_at("after.candidates")
+      == `[{"address":"10.0.0.2","priority":20,"ranges":["224.0.0.0/4"]}]`
+    expect_tv_impact(bo, moved: 9, lost: 0)
+    listed = bo.get("/proposals")
+    expect listed.int_at("items.size") == 3 and listed.int_at("items.1.revision") == 2
+    expect others.map(path => bo.get(path).body) == bodies
+
+    // It counts even if nothing differs.
+    again = correct(ann, "/proposals/2", [removal, widening], title: "Move to 10.0.0.2")
+    expect again.int_at("revision") == 3
+  })
+}
+
+test "a second correction leaves nothing of the first, and counts once if it's sent again" {
+  with_faulty_draft((ann, bo) => {
+    expect correct(ann, "/proposals/2", [removal, widening]).status() == 200
+    keyed = ann.with_header("idempotency-key", "k")
+    for _ in 0..2 {
+      expect correct(keyed, "/proposals/2", [set_priority("10.0.0.1", 30)]).body
+        == `{"id":2,"revision":3}`
+      shown = bo.get("/proposals/2")
+      expect shown.int_at("revision") == 3
+      expect shown.json_at("after")
+        == shown.json_at("before").replace(`"priority":10`, `"priority":30`)
+      expect bo.get("/proposals/2/preview").json_at("moves")
+        == `[{"first_group":"239.0.0.0","last_group":"239.255.255.255","old_rp":"10.0.0.1","new_rp":"10.0.0.2"}]`
+      row = "239.0.0.0,239.255.255.255,10.0.0.1,10.0.0.2\r\n"
+      expect_file(bo.get("/proposals/2/moves.csv"), "proposal-2-moves.csv", row)
+      expect_tv_impact(bo, moved: 8, lost: 0)
+      expect_impact_file(bo, 2, ["tv,Video,239.1.0.8,239.1.0.15,10.0.0.1,10.0.0.2"])
+      kill()
+      start([])
+    }
+  })
+}
+
+test "a correction is refused for the first reason that applies, and changes nothing" {
+  with_faulty_draft((ann, bo) => {
+    expect correct(ann, "/proposals/2", [removal, widening]).status() == 200
+    expect draft(bo, [`{"action":"set_hash_mask","length":28}`]) == "/proposals/3"
+    impossible: Str = `{"action":"remove","address":"10.0.0.9"}`
+    rows = stored_rows()
+    for change in [removal, impossible] {
+      for engineer in [ann, bo] {
+        expect correct(engineer, "/proposals/99", [change]).status() == 404
+        expect is_refused(correct(engineer, "/proposals/1", [change]), 409, "already_approved")
+      }
+
+      expect is_refused(correct(bo, "/proposals/2", [change]), 403, "not_author")
+      expect is_refused(correct(ann, "/proposals/3", [change]), 403, "not_author")
+    }
+
+    refusal = correct(ann, "/proposals/2", [impossible])
+    expect refusal.status() == 400 and refusal.text_at("field") == "changes[0].address"
+    empty = correct(ann, "/proposals/2", [])
+    expect empty.status() == 400 and empty.text_at("field") == "changes"
+    expect correct(ann, "/proposals/99", []).status() == 404
+    expect stored_rows() == rows
+
+    expect approve(ann, "/proposals/3").status() == 200
+    stale_rows = stored_rows()
+    for change in [removal, impossible] {
+      expect is_refused(correct(ann, "/proposals/2", [change]), 409, "stale")
+      expect is_refused(correct(bo, "/proposals/2", [change]), 403, "not_author")
+    }
+
+    expect stored_rows() == stale_rows
+    expect [1, 2, 3].map(id => bo.get("/proposals/{id}").int_at("revision")) == [1, 2, 1]
+  })
+}
+
+test "a correction has a draft's rules and limits" {
+  with_server(() => {
+    admin = signed_in("admin")
+    change: Text = `{"action":"set_hash_mask","length":30}`
+    proposal = draft(admin, [change])
+    cases = [
+      (draft_body(List.filled(250, change), "é".repeat(200)), 200),
+      (draft_body([change], "t").pad_end(512 * 1_024), 200),
+      (draft_body([change], "t").pad_end(512 * 1_024 + 1), 413),
+      (draft_body(List.filled(251, change), "t"), 400),
+      (draft_body([change], ""), 400),
+      (draft_body([change], "é".repeat(201)), 400),
+      (draft_body([change], `\u0000`), 400),
+      (draft_body([add("10.0.0.1", 1), add("10.0.0.1", 2)], "t"), 400),
+      (draft_body(List.filled_by(101, at => add("10.0.0.{at}", 1)), "t"), 400),
+      (draft_body([add("127.0.0.1", 1)], "t"), 400),
+      ("\{\"changes\":[{change}]}", 400),
+      ("\{\"title\":\"t\",\"changes\":[{change}],\"revision\":1}", 400),
+    ]
+    for (body, status) in cases {
+      reply = admin.put(proposal, body)
+      expect reply.status() == status
+      expect status == 200 or reply.body == admin.post("/proposals", body).body
+    }
+
+    expect admin.get(proposal).int_at("revision") == 3
+  })
+}
+
+test "an approval never applies a correction that came after the review" {
+  with_faulty_draft((ann, bo) => {
+    expect correct(ann, "/proposals/2", [removal]).status() == 200
+    expect is_outage(approve(bo, "/proposals/2", of_revision(2)), "tv")
+    expect correct(ann, "/proposals/2", [removal, widening]).status() == 200
+    rows = stored_rows()
+    for terms in [
+      "",
+      "\{}",
+      `{"revision":null}`,
+      accepting(["tv"]),
+      of_revision(1),
+      of_revision(2),
+    ] {
+      expect is_refused(approve(bo, "/proposals/2", terms), 409, "proposal_changed")
+    }
+
+    expect is_refused(approve(ann, "/proposals/2", of_revision(3)), 403, "own_proposal")
+    expect stored_rows() == rows
+
+    expect approve(bo, "/proposals/2", of_revision(3)).body == `{"version":2}`
+    shown = bo.get("/proposals/2")
+    expect shown.int_at("revision") == 3 and shown.json_at("accepted_outage") == "[]"
+    expect bo.get("/candidates").json_at("candidate_set") == shown.json_at("after")
+    expect is_refused(correct(ann, "/proposals/2", [removal]), 409, "already_approved")
+  })
+}
+
 // ## Against a plain model
 
 type Engineer = ann | bo
@@ -1440,6 +1616,7 @@ test "nobody sees or changes anything without signing in, or after they're disab
       }
 
       expect send_draft(outsider, [add("10.0.0.2", 10)]).status() == 401
+      expect correct(outsider, proposal, [add("10.0.0.2", 10)]).status() == 401
       expect approve(outsider, proposal).status() == 401
       expect outsider.get("/services").status() == 401
       expect put_services(outsider, 0, three_services()).status() == 401
@@ -1467,6 +1644,7 @@ fn set_up_team(name: Str) -> Customer {
     `{"action":"set_hash_mask","length":28}`,
   ]
   expect send_draft(approver, changes, title: "For {name}").status() == 201
+  expect correct(author, draft(author, changes), changes, title: "By {name}").status() == 200
   listed = [service(name, ["239.0.0.0/30", "239.0.2.0"])]
   expect put_services(author, author.get("/services").int_at("version"), listed).status() == 200
 
@@ -1494,6 +1672,10 @@ test "an outsider can't tell that a proposal has been drafted or approved" {
     _ = worlds.secretly(owner: ann, outsiders: [bo, anonymous()], () => {
       approve(admin, draft(ann, [add("10.0.0.1", 10, "239.0.0.0/24")]))
     })
+
+    for outsider in [bo, anonymous()] {
+      expect correct(outsider, "/proposals/1", [removal]).status() == 401
+    }
 
     worlds.also_get([
       "/proposals/1", "/proposals/1/preview", "/proposals/1/moves.csv", "/proposals/1/impact",

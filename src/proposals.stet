@@ -26,7 +26,10 @@ pub fn add_routes(edit router: http.Router<Text>) {
   )
 
   // One proposal may bring in a whole set of the largest size.
-  router.with(http.Options { max_body: 1 << 19 }, group => group.change("POST /proposals", draft))
+  router.with(http.Options { max_body: 1 << 19 }, group => {
+    group.change("POST /proposals", draft)
+    group.change("PUT /proposals/:id", correct)
+  })
 }
 
 fn show_candidates(engineer: SignedIn<Text>) -> Current {
@@ -41,6 +44,15 @@ data Drafted is Json { id: Int }
 
 fn draft(author: SignedIn<Text>, edit tx: Tx, new: Draft) -> Created<Drafted> {
   Created(Drafted { id: desk.draft(edit tx, author, new.title, new.changes) })
+}
+
+data Corrected is Json { id: Int, revision: Int }
+
+fn correct(author: SignedIn<Text>, edit tx: Tx, id: Int, sent: http.Later<Draft>) -> Corrected {
+  // An unknown id gets 404, whatever the body is.
+  _ = error.found(tx.one<Int>("select id from {desk.proposals(author)} where id = {id}"))
+  new = sent.read()
+  Corrected { id, revision: desk.correct(edit tx, author, id, new.title, new.changes) }
 }
 
 data Approved is Json { version: Int }
