@@ -78,6 +78,13 @@ pub fn status_of(approver_id: Text?, base_version: Int, current_version: Int) ->
   if base_version == current_version { :open } else { :stale }
 }
 
+// A preview or an impact says which revision it's of just when an approval has to give that.
+pub fn revision_to_give(revision: Int) -> Int? {
+  claim (result else 1) == revision
+
+  if revision == 1 { none } else { revision }
+}
+
 fn already_approved_error() -> error.Error {
   error.conflict("This proposal has already been approved.", code: "already_approved")
 }

@@ -1424,6 +1424,23 @@ test "an approval never applies a correction that came after the review" {
   })
 }
 
+test "a corrected proposal's preview and impact say which revision they're of" {
+  with_faulty_draft((ann, bo) => {
+    paths = ["/proposals/2/preview?limit=1", "/proposals/2/impact"]
+    first = paths.map(path => bo.get(path).body)
+    expect not first.any(body => body.contains("revision"))
+
+    expect correct(ann, "/proposals/2", [removal]).status() == 200
+    expect paths.map(path => bo.get(path).body)
+      == first.map(body => body.replace(`"base_version":1,`, `"base_version":1,"revision":2,`))
+
+    // A reader of several pages can tell that they don't belong together.
+    next = bo.get(paths[0]).text_at("next")
+    expect correct(ann, "/proposals/2", [removal, widening]).status() == 200
+    expect bo.get("{paths[0]}&from={next}").int_at("revision") == 3
+  })
+}
+
 // ## Against a plain model
 
 type Engineer = ann | bo

@@ -25,6 +25,7 @@ pub fn add_routes(edit router: http.Router<Text>) {
 }
 
 data Comparison is Row {
+  revision: Int,
   base_version: Int,
   current_version: Int,
   approver_id: Text?,
@@ -35,7 +36,7 @@ data Comparison is Row {
 fn load(engineer: SignedIn<Text>, id: Int) -> Comparison {
   error.found(db.one<Comparison>("""
     select base_version, (select version from {desk.current(engineer)}) as current_version,
-      approver_id, before, after
+      revision, approver_id, before, after
     from {desk.proposals(engineer)} where id = {id}
     """))
 }
@@ -75,7 +76,8 @@ fn Wanted.first_group(self) -> Group? {
   if @groups.has(group) { group } else { none }
 }
 
-data Preview { base_version: Int, moves: List<ShownMove>, next: Address? }
+// `revision` is left out or a number, and is never null.
+data Preview { base_version: Int, revision: Int??, moves: List<ShownMove>, next: Address? }
 Preview is Json { writes_null = true }
 
 spec fn Preview.shows(self, page: moves.Page) -> Bool {
@@ -87,11 +89,17 @@ spec fn Preview.shows(self, page: moves.Page) -> Bool {
   }
 }
 
-fn Preview.of(base_version: Int, page: moves.Page) -> Preview {
-  claim result.base_version == base_version and result.shows(page)
+spec fn Preview.is_of(self, comparison: Comparison) -> Bool {
+  @base_version == comparison.base_version
+    and @revision == if comparison.revision == 1 { none } else { some(some(comparison.revision)) }
+}
+
+fn Preview.of(comparison: Comparison, page: moves.Page) -> Preview {
+  claim result.is_of(comparison) and result.shows(page)
 
   Preview {
-    base_version,
+    base_version: comparison.base_version,
+    revision: desk.revision_to_give(comparison.revision).map(revision => some(revision)),
     moves: page.moves.map(ShownMove.of),
     next: page.next.map(bits => Address { bits }),
   }
@@ -102,7 +110,7 @@ fn preview(engineer: SignedIn<Text>, request: Request, id: Int, wanted: Wanted) 
   spec start = wanted.from?.bits else wanted.groups.first
   claim if succeeds {
     any load(_, loaded_id) returned loaded {
-      loaded_id == id and result.base_version == loaded.base_version and any page: moves.Page {
+      loaded_id == id and result.is_of(loaded) and any page: moves.Page {
         result.shows(page)
           and page.is_exact(loaded.before.value, loaded.after.value, start, wanted.groups.last)
       }
@@ -116,7 +124,7 @@ fn preview(engineer: SignedIn<Text>, request: Request, id: Int, wanted: Wanted) 
   comparison = load(engineer, id)
   page = request.compute(() => comparison.page(first, wanted.groups.last, wanted.limit))
   prove any Comparison.page(_, _, _, _) returned found { found == page }
-  Preview.of(comparison.base_version, page)
+  Preview.of(comparison, page)
 }
 
 // Its moves never happened, and never can.
@@ -165,7 +173,7 @@ fn download(
   claim never uses http.BodyWriter.add except [send_file]
   claim never uses http.BodyWriter.add_now
 
-  // The status is only read here, so a download that's under way outlasts another's approval.
+  // It's only read here, so a download that's under way outlasts a correction or an approval.
   loaded = load(engineer, id)
   if desk.status_of(loaded.approver_id, loaded.base_version, loaded.current_version) is :stale {
     fail desk.stale_error()

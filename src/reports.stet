@@ -70,17 +70,19 @@ fn Loaded.survey(self) -> Survey {
 
 data Impact is Json {
   base_version: Int,
+  revision: Int?,
   services_version: Int,
   changed_by: Text?,
   report: format.Flat<Report>,
 }
 
 fn show(engineer: SignedIn<Text>, request: Request, id: Int) -> Impact {
-  // The reply counts this proposal's moves, and says which list it went by.
+  // The reply counts this proposal's moves, and says which revision and list it went by.
   claim if succeeds {
     any load(_, loaded_id) returned loaded {
       loaded_id == id
         and result.base_version == loaded.proposal.base_version
+        and (result.revision else 1) == loaded.proposal.revision
         and result.services_version == loaded.listing().services_version
         and any surveyed: Survey {
           loaded.has_survey(surveyed) and result.report.value.counts(surveyed)
@@ -97,6 +99,7 @@ fn show(engineer: SignedIn<Text>, request: Request, id: Int) -> Impact {
   listing = loaded.listing()
   Impact {
     base_version: loaded.proposal.base_version,
+    revision: desk.revision_to_give(loaded.proposal.revision),
     services_version: listing.services_version,
     changed_by: name_of(listing.services_author_id),
     report: format.Flat(report),
@@ -128,7 +131,7 @@ fn download(engineer: SignedIn<Text>, edit out: http.Stream, request: Request, i
   claim never uses http.BodyWriter.add except [send_file]
   claim never uses http.BodyWriter.add_now
 
-  // Everything is read here, so a download that's under way outlasts an approval or a new list.
+  // Everything is read here, so a download that's under way outlasts any later write.
   loaded = load(engineer, id)
   proposal = loaded.proposal
   if desk.status_of(proposal.approver_id, proposal.base_version, loaded.current_version) is :stale {
