@@ -1441,6 +1441,92 @@ test "a corrected proposal's preview and impact say which revision they're of" {
   })
 }
 
+test "of a correction and an approval at once, only one is made" {
+  with_server(() => {
+    (ann, bo) = two_engineers()
+    proposal = draft(ann, [add("10.0.0.1", 10)])
+    head_start = each(-20ms, 0ms, 20ms)
+    replies = simulate(only: [], () => tasks.map_index(2, at => {
+      wait(max(if at == 0 { -head_start } else { head_start }, 0ms))
+      if at == 0 { approve(bo, proposal) } else { correct(ann, proposal, [add("10.0.0.2", 10)]) }
+    }))
+
+    (shown, current) = (bo.get(proposal), bo.get("/candidates"))
+    if replies[0].status() == 200 {
+      expect is_refused(replies[1], 409, "already_approved") and shown.int_at("revision") == 1
+      expect current.text_at("candidate_set.candidates.0.address") == "10.0.0.1"
+      expect current.json_at("candidate_set") == shown.json_at("after")
+    } else {
+      expect is_refused(replies[0], 409, "proposal_changed") and replies[1].int_at("revision") == 2
+      expect shown.text_at("status") == "open" and current.int_at("version") == 0
+    }
+  })
+}
+
+test "corrections at once each get a revision, and a preview sees just one of them" {
+  with_server(() => {
+    admin = signed_in("admin")
+    addresses = ["10.0.0.1", "10.0.0.2", "10.0.0.3"]
+    proposal = draft(admin, [add(addresses[0], 10)])
+    replies = simulate(only: [], () => tasks.map_index(3, at => {
+      if at == 0 { return admin.get("{proposal}/preview") }
+      correct(admin, proposal, [add(addresses[at], 10)], title: addresses[at])
+    }))
+
+    revisions = replies.map(reply => json.parse(reply.body).at("revision").opt_int() else 1)
+    expect revisions[1..].sorted() == [2, 3]
+    by_revision = if revisions[1] == 2 { [0, 1, 2] } else { [0, 2, 1] }
+    expect replies[0].text_at("moves.0.new_rp") == addresses[by_revision[revisions[0] - 1]]
+    (shown, last) = (admin.get(proposal), addresses[by_revision[2]])
+    expect shown.int_at("revision") == 3 and shown.text_at("title") == last
+    expect shown.json_at("changes") == "[{add(last, 10)}]"
+    expect shown.text_at("after.candidates.0.address") == last
+  })
+}
+
+test "whatever fails, a correction is saved whole or not at all, and a repeat counts once" {
+  set_time_limit(5m)
+  with_server(() => {
+    admin = signed_in("admin")
+    proposal = draft(admin, [add("10.0.0.1", 10)])
+    keyed = admin.with_header("idempotency-key", "k")
+    reply = simulate(() => correct(keyed, proposal, [add("10.0.0.2", 10)]))
+    kill()
+    start([])
+
+    shown = admin.get(proposal)
+    revision = shown.int_at("revision")
+    expect revision == 2 or not (reply.end is :status(200))
+    expect shown.text_at("title") == "CHG-{revision}"
+    for field in ["changes.0.address", "after.candidates.0.address"] {
+      expect shown.text_at(field) == "10.0.0.{revision}"
+    }
+
+    expect correct(keyed, proposal, [add("10.0.0.2", 10)]).body == `{"id":1,"revision":2}`
+    expect admin.get(proposal).int_at("revision") == 2
+  })
+}
+
+test "a download that's under way keeps to its revision when the proposal is corrected" {
+  with_server(() => {
+    (ann, bo) = two_engineers()
+    proposal = draft_wide_tie(ann, bo)
+    path = "{proposal}/{each("moves.csv?groups=239.0.0.0/11", "impact.csv")}"
+    whole = bo.get(path)
+    ((file, ended_at), corrected_at) = tasks.all(
+      () => (bo.get(path), Clock.now()),
+      () => {
+        wait(50ms)
+        expect correct(ann, proposal, [set_priority("10.0.0.2", 30)]).status() == 200
+        Clock.now()
+      },
+    )
+    expect corrected_at < ended_at
+    expect file.status() == 200 and file.body == whole.body
+    expect bo.get(path).body.lines().size == 1
+  })
+}
+
 // ## Against a plain model
 
 type Engineer = ann | bo
