@@ -1533,11 +1533,12 @@ type Engineer = ann | bo
 type Host = Int where 1 <= it <= 3
 type ListSize = Int where 0 <= it <= 2
 
-// A draft makes 10.0.0.`host` the only candidate, or leaves none. `age` counts back from the newest
-// proposal. A list has the first `size` of `model_services`.
+// A draft or a correction makes 10.0.0.`host` the only candidate, or leaves none. `age` counts back
+// from the newest proposal. A list has the first `size` of `model_services`.
 type Action =
   | draft(by: Engineer, host: Host?)
-  | approve(by: Engineer, age: u8, accepts: ListSize)
+  | correct(by: Engineer, age: u8, host: Host?)
+  | approve(by: Engineer, age: u8, accepts: ListSize, gives_revision: Bool)
   | put_list(by: Engineer, size: ListSize)
   | crash
 
@@ -1548,6 +1549,7 @@ data ModelProposal {
   old_rp: Text,
   new_rp: Text,
   status: Text = "open",
+  revision: Int = 1,
   path: Text,
   list: ModelList = ModelList {},  // The current one, until the approval.
 }
@@ -1598,7 +1600,10 @@ fn expect_shown(client: TestClient, proposals: [ModelProposal]) {
   expect listed.int_at("items.size") == proposals.size
   for age, proposal in proposals.reversed() {
     expect listed.text_at("items.{age}.status") == proposal.status
-    expect client.get(proposal.path).text_at("status") == proposal.status
+    expect listed.int_at("items.{age}.revision") == proposal.revision
+    shown = client.get(proposal.path)
+    expect shown.text_at("status") == proposal.status
+    expect shown.int_at("revision") == proposal.revision
 
     (old_rp, new_rp) = (proposal.old_rp, proposal.new_rp)
     row = if old_rp == new_rp { "" } else { "224.0.0.0,239.255.255.255,{old_rp},{new_rp}\r\n" }
@@ -1628,16 +1633,52 @@ test "each proposal keeps its own moves, and its status says what an approval do
 test "the model agrees about an outage whose list grows" {
   compare_with_model([
     :draft(:ann, 1),
-    :approve(:bo, 0, 0),
+    :approve(:bo, 0, 0, false),
     :draft(:ann, none),
     :put_list(:bo, 1),
-    :approve(:bo, 0, 0),
+    :approve(:bo, 0, 0, false),
     :put_list(:ann, 2),
-    :approve(:bo, 0, 1),
-    :approve(:bo, 0, 2),
+    :approve(:bo, 0, 1, false),
+    :approve(:bo, 0, 2, false),
     :put_list(:bo, 0),
     :crash,
   ])
+}
+
+test "the model agrees about a proposal that's corrected into an outage" {
+  compare_with_model([
+    :draft(:ann, 1),
+    :draft(:bo, 2),
+    :approve(:bo, 1, 0, true),
+    :correct(:bo, 0, 3),
+    :put_list(:bo, 1),
+    :draft(:ann, 2),
+    :correct(:bo, 0, 3),
+    :correct(:ann, 0, none),
+    :approve(:bo, 0, 0, true),
+    :approve(:bo, 0, 1, false),
+    :approve(:bo, 0, 1, true),
+    :correct(:ann, 0, 3),
+  ])
+}
+
+fn model_rp(host: Host?) -> Text { host.map(number => "10.0.0.{number}") else "none" }
+
+fn model_changes(old_rp: Str, new_rp: Str) -> List<Text> {
+  var changes: List<Text> = [
+    if new_rp == "none" { `{"action":"set_hash_mask","length":30}` } else { add(new_rp, 1) },
+  ]
+  if old_rp != "none" {
+    changes.insert(0, json.object().put("action", "remove").put("address", old_rp).finish())
+  }
+
+  changes
+}
+
+fn model_terms(accepts: ListSize, revision: Int?) -> Text {
+  names = model_services[..accepts]
+  given = revision else return if accepts == 0 { "" } else { accepting(names) }
+  json.object().put("revision", given).put("accept_outage", names.map(name => "{name}")).finish()
 }
 
 fn compare_with_model(actions: [Action]) {
@@ -1648,21 +1689,32 @@ fn compare_with_model(actions: [Action]) {
     for action in actions {
       match action {
         :draft(author, host) => {
-          new_rp = host.map(number => "10.0.0.{number}") else "none"
-          var changes: List<Text> = [
-            if host is none { `{"action":"set_hash_mask","length":30}` } else { add(new_rp, 1) },
-          ]
-          if rp != "none" {
-            changes.insert(0, json.object().put("action", "remove").put("address", rp).finish())
-          }
-
-          path = draft(clients[Int(author)], changes)
+          new_rp = model_rp(host)
+          path = draft(clients[Int(author)], model_changes(rp, new_rp))
           proposals.push(ModelProposal { author, old_rp: rp, new_rp, path, list })
         }
-        :approve(approver, age, accepts) => if not proposals.is_empty() {
+        :correct(engineer, age, host) => if not proposals.is_empty() {
+          at = proposals.size - 1 - Int(age) % proposals.size
+          edit chosen = proposals[at]
+          changes = model_changes(chosen.old_rp, model_rp(host))
+          reply = correct(clients[Int(engineer)], chosen.path, changes)
+          if chosen.status == "approved" {
+            expect is_refused(reply, 409, "already_approved")
+          } else if chosen.author != engineer {
+            expect is_refused(reply, 403, "not_author")
+          } else if chosen.status == "stale" {
+            expect is_refused(reply, 409, "stale")
+          } else {
+            chosen.new_rp = model_rp(host)
+            chosen.revision += 1
+            expect reply.status() == 200 and reply.int_at("id") == at + 1
+            expect reply.int_at("revision") == chosen.revision
+          }
+        }
+        :approve(approver, age, accepts, gives_revision) => if not proposals.is_empty() {
           at = proposals.size - 1 - Int(age) % proposals.size
           chosen = proposals[at]
-          terms = if accepts == 0 { "" } else { accepting(model_services[..accepts]) }
+          terms = model_terms(accepts, if gives_revision { chosen.revision } else { none })
           reply = approve(clients[Int(approver)], chosen.path, terms)
           if chosen.status == "approved" {
             expect is_refused(reply, 409, "already_approved")
@@ -1672,6 +1724,8 @@ fn compare_with_model(actions: [Action]) {
             expect is_refused(reply, 409, "stale")
           } else if accepts < chosen.services_lost() {
             expect is_outage(reply, model_services[accepts])
+          } else if chosen.revision > 1 and not gives_revision {
+            expect is_refused(reply, 409, "proposal_changed")
           } else {
             expect reply.status() == 200
             rp = chosen.new_rp
