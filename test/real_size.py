@@ -240,6 +240,38 @@ def largest_impacts(ann, bo):
     assert call(bo, outage)["accepted_outage"] == names
 
 
+def largest_correction(ann, bo):
+    """Replaces one of the longest lists of changes with another, on the largest set."""
+    rng, addresses = random.Random(3), [f"10.0.0.{n}" for n in range(100)]
+
+    def ranges():
+        return [f"239.0.{n >> 8}.{n & 255}/32" for n in rng.sample(range(1 << 16), 100)]
+
+    def updates():
+        updated = (addresses * 3)[:250]
+        return [{"action": "update", "address": each, "ranges": ranges()} for each in updated]
+
+    call(bo, draft(ann, [add(each, 1, ranges()) for each in addresses]) + "/approve", {})
+    put_services(ann, [
+        {"name": f"{n}", "owner": "o", "ranges": [f"224.0.{n % 256}.{m}" for m in range(30)]}
+        for n in range(1000)
+    ])
+    proposal = draft(ann, updates())
+    new = {"title": "📺" * 200, "changes": updates()}
+    body = json.dumps(new).encode().ljust(512 * 1024)
+    assert json.loads(read_in_time(ann, proposal, body, "PUT"))["revision"] == 2
+
+    shown = json.loads(read_in_time(bo, proposal))
+    assert (shown["title"], shown["changes"]) == (new["title"], new["changes"])
+    after = {each["address"]: each["ranges"] for each in shown["after"]["candidates"]}
+    assert after == {change["address"]: change["ranges"] for change in new["changes"]}
+    assert check_download(bo, proposal, "239.0.0.0/24") > 0
+    for part in ["preview?limit=10000", "impact"]:
+        assert json.loads(read_in_time(bo, f"{proposal}/{part}"))["revision"] == 2
+    read_in_time(bo, proposal + "/approve", {"revision": 2})
+    assert call(bo, "/candidates")["candidate_set"] == shown["after"]
+
+
 def wait_until_ready(server):
     for _ in range(600):
         assert server.poll() is None, "the server stopped"
@@ -264,6 +296,7 @@ def main():
         long_search_that_finds_nothing(ann, bo)
         largest_set(ann, bo)
         largest_impacts(ann, bo)
+        largest_correction(ann, bo)
     finally:
         server.terminate()
         server.wait()
