@@ -217,6 +217,31 @@ pub fn correct(edit tx: Tx, author: SignedIn<Text>, id: Int, title: Str, wanted:
 }
 
 fn Desk.correct(edit self, author_id: Str, title: Str, wanted: [Change]) {
+  // It's refused for the first of these reasons that applies, and for no other.
+  claim if old @proposal is some(was) {
+    if was.approver_id is not none {
+      fails error.Error { status: 409, code: "already_approved", .. }
+    } else if was.author_id != author_id {
+      fails error.Error { status: 403, code: "not_author", .. }
+    } else if was.base_version != (old @current).version {
+      fails error.Error { status: 409, code: "stale", .. }
+    } else {
+      succeeds == changes.can_all_be_made(was.before.value, wanted)
+    }
+  }
+
+  // It's kept as it was sent, and counts even if nothing differs.
+  claim if succeeds {
+    old @proposal is some(was)
+      and @proposal is some(now)
+      and now.title == title
+      and now.changes.value.value == wanted
+      and now.revision == was.revision + 1
+      and now.approver_id is none
+  }
+
+  claim @current == old @current and @listing == old @listing
+
   edit proposal = @proposal else fail error.not_found()
   status = status_of(proposal.approver_id, proposal.base_version, @current.version)
   if status is :approved { fail already_approved_error() }
@@ -396,7 +421,10 @@ fn keep_rules(
 ) {
   // A new proposal is by whoever drafts it, is against the current set, and isn't yet approved.
   claim if succeeds and (old desk).proposal is none and desk.proposal is some(drafted) {
-    drafted.author_id == who and drafted.is_against(desk.current) and drafted.approver_id is none
+    drafted.author_id == who
+      and drafted.is_against(desk.current)
+      and drafted.revision == 1
+      and drafted.approver_id is none
   }
 
   // The changes that an approver reads are all that a proposal does, in any revision.
