@@ -23,3 +23,27 @@ Each of these could hurt a user, though none counts as a bug. The worst is first
 5. **Someone with access to the database can change the record.** Postgres let the set's row be deleted and another be inserted. An earlier proposal then showed `open`, but its approval got 409 `stale`. Postgres also let an approved proposal's title be edited.
 6. **A repeat is only recognized for a day.** Ann made revision 2 with an `Idempotency-Key`, and then revision 3. With the stored key aged by 25 hours, the first request ran again, and replaced revision 3's changes as revision 4. The ticket gives no time limit.
 7. **A service's name or owner can hold a formula after a semicolon.** The owner `a;=1+1;` is accepted, and is written to `impact.csv` without quotes. That's valid CSV, but a spreadsheet that splits on semicolons would get the cell `=1+1`. No spreadsheet was tried.
+
+## 2027-01-07, a second look (be17e53)
+**No bug found.**
+
+What was tried, on the built server and Postgres, where the review above didn't look:
+- **Upgrades,** from copies built before services (b5d491e) and before admins were ranked (7436edd). Their proposals, files, sessions and repeats carried over. Beside a new copy, neither could approve an outage or a corrected proposal. In 40 races of an old copy's approval with the first list, each approval was whole or not made.
+- **Running it as README.md says.** Its examples for proposals, services and corrections gave the replies and files that it shows. It also answered with the proxy's settings and headers, though no real proxy was used. It gave the same replies after `pg_dump` and a restore, and with another time zone, date style and client encoding set on the database.
+- **One `Idempotency-Key` used again** for another proposal, body, route, session or engineer, after a refusal, after a new password, and 30 times at once. None counted twice or got another request's reply.
+- **An approval's terms** under five content types, chunked, compressed and malformed. Terms in a body were always obeyed or refused.
+- **Many readers.** Up to 120 downloads at once each had the full length, and so did one that paused for 45 s. One that paused for 75 s broke off with an error. Forty impacts of 262,144 groups at once, with 100 tied candidates, took 5 s at most. A `moves.csv` of 13 GB took 217 s, with the server at 25 MB.
+- **Many writers.** Eight copies started together on an empty database, and took 1,200 drafts with racing approvals. A copy that was frozen in mid-write held up another's write for 3 s. Twelve corrections at once, each of 25,000 ranges, all counted.
+- **Accounts.** Each of the 26 odd names that it accepted could be disabled. In 25 races of a login with a new password or a disabling, no session outlived either.
+- **Lists and names.** Paging `/proposals` during new drafts lost and repeated nothing. Services named `none`, `{service}`, `tv` with a trailing space, or `é` in its two spellings stayed apart in `impact.csv` and in outages.
+
+### For the owner to decide
+These are in addition to the seven above. Each could hurt a user, though none counts as a bug, and the worst is first. README.md or NOTES.md already names the rules behind 1 to 3.
+
+1. **A group that isn't listed can lose its RP with no warning.** With just tv listed, at 232.1.1.1, a proposal cut the only RP from 224.0.0.0/4 down to 232.0.0.0/8. The impact said `"moved": 0`, and a plain approval got 200. Only the preview and `moves.csv` show that all other groups lose their RP. Should the impact count those too?
+2. **Accepting an outage by name accepts one of any size.** Ann widened tv from one group to 65,536. Bo's `{"accept_outage": ["tv"]}` then got 200, and all of them lost their RP. Should `accept_outage` need `services_version`?
+3. **A proposal from a stolen account can't be withdrawn.** After its author was disabled, it still showed `open`, with no sign of that, and its approval got 200. The only way to close it is to approve another, which makes every open proposal stale.
+4. **Terms in an approval's URL are ignored.** With the list at version 2, the body `{"services_version": 1}` got 409 `services_changed`, but `/approve?services_version=1` got 200. README.md only offers the body, though an unknown field there is refused.
+5. **Downloading again with README.md's command keeps the old file.** After a correction, `curl -OJ` won't replace `proposal-ID-moves.csv`. It says only "Failed writing header", exits with 23, and leaves revision 1's moves under that name. This adds to 4 in the list above.
+6. **"Any number of copies" depends on Postgres's `max_connections`.** A busy copy keeps 16 connections. At the default of 100, the seventh gave a 503, and the eighth wouldn't start, and said why. README.md doesn't mention `SQL_POOL`, which lowers that.
+7. **A download that finds no moves can be silent for minutes,** which a proxy may time out. With 138.0.0.0 to 138.0.0.98 tied over 224.0.0.0/4 and a 32-bit mask, adding 10.0.0.1 to the tie moves nothing. Its `moves.csv` sent no byte for 119 s, and its preview was 5,342 empty pages. Both were right, and a real network is unlikely to have such a set.
