@@ -1527,6 +1527,26 @@ test "a download that's under way keeps to its revision when the proposal is cor
   })
 }
 
+// ## A list that's put after the draft
+
+test "an outage can't be approved unseen by emptying or widening the list" {
+  with_faulty_draft((ann, bo) => {
+    expect is_outage(approve(bo, "/proposals/2"), "tv")
+    wider: List<Text> = [service("tv", ["232.1.0.0/16"])]
+    expect put_services(ann, 1, wider[..each(0, 1)]).status() == 200
+    rows = stored_rows()
+    for terms in [accepting(["tv"]), "", "\{}", `{"services_version":null}`] {
+      refusal = approve(bo, "/proposals/2", terms)
+      expect is_refused(refusal, 409, "services_changed")
+      expect refusal.text_at("error").contains("services_version")
+    }
+
+    expect stored_rows() == rows
+    reviewed = `{"services_version":2,"accept_outage":["tv"]}`
+    expect approve(bo, "/proposals/2", reviewed).status() == 200
+  })
+}
+
 // ## Against a plain model
 
 type Engineer = ann | bo
