@@ -117,5 +117,9 @@ pub Migrations is db.Schema {
             check (approver_id is null or coalesce(reviewed_revision, 1) = revision)
         """,
     ),
+    db.step(
+      "add_services_version_at_draft",
+      "alter table proposal add column services_version_at_draft bigint not null default 0",
+    ),
   ]
 }

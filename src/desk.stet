@@ -49,6 +49,7 @@ pub data Proposal is Row {
   base_version: Int,
   before: AsText<CandidateSet>,
   after: AsText<CandidateSet>,
+  services_version_at_draft: Int,
   revision: Int = 1,
   approver_id: Text? = none,
   approved_at: Moment? = none,
@@ -198,6 +199,7 @@ fn Desk.draft(edit self, author_id: Str, title: Str, wanted: [Change]) {
     base_version: @current.version,
     before: AsText(before),
     after: AsText(after),
+    services_version_at_draft: @listing.services_version,
   }
 }
 
@@ -419,10 +421,12 @@ fn keep_rules(
   terms: Terms,
   change: pure fn(edit Desk, Str, Terms) fails error.Error,
 ) {
-  // A new proposal is by whoever drafts it, is against the current set, and isn't yet approved.
+  // A new proposal is by whoever drafts it, is against the current set and list, and isn't yet
+  // approved.
   claim if succeeds and (old desk).proposal is none and desk.proposal is some(drafted) {
     drafted.author_id == who
       and drafted.is_against(desk.current)
+      and drafted.services_version_at_draft == (old desk).listing.services_version
       and drafted.revision == 1
       and drafted.approver_id is none
   }
@@ -483,6 +487,12 @@ fn keep_rules(
   // Nobody approves a revision other than the one that they reviewed.
   claim if succeeds and is_approval(old desk, desk) and (old desk).proposal is some(was) {
     terms.are_for(was)
+  }
+
+  // No approval goes by a list that was put after the draft, unless the approver gave its version.
+  claim if succeeds and is_approval(old desk, desk) and desk.proposal is some(approved) {
+    approved.listing.services_version == approved.services_version_at_draft
+      or terms.services_version == approved.listing.services_version
   }
 
   // No approval takes the last RP from a group in use unless the approver named each of its
