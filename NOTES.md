@@ -14,13 +14,14 @@
 7. Only an engineer who is signed in sees or changes anything.
 8. A proposal's `after` is its `before` with just its `changes` made. Nothing of an earlier revision is left in it.
 9. A set never lists an address twice, and is read back as it was stored.
-10. A proposal is shown as `open` exactly when a second engineer can approve it, if they give its revision and accept any outage that it causes.
+10. A proposal is shown as `open` exactly when a second engineer can approve it, if they give its revision and the list's version, and accept any outage that it causes.
 11. A newly added admin can disable every earlier admin, and no earlier admin can disable them.
 12. A whole file named `proposal-ID-moves.csv` lists every move of that proposal as it was when the download began, which was open or approved.
 13. An impact report and its file count and list exactly the preview's moves among the groups in use, which are those in any service's ranges.
 14. No approval takes the last RP from a group in use unless the approver named each of its services, even if the list of services changes at that moment.
 15. An approved proposal never changes, and nor does its impact.
 16. Only its author can correct a proposal.
+17. No approval goes by a list of services that was put after the proposal was drafted, unless the approver gave its version.
 
 ## Other rules that a user would notice
 - A longer range doesn't win first. Every candidate that covers a group is compared, as in RFC 2362, so routers that follow RFC 7761 can choose another RP where ranges of different lengths overlap.
@@ -33,6 +34,7 @@
 - Every proposal starts at `revision` 1, and each correction adds 1, even if nothing differs. Earlier revisions aren't kept.
 - A correction is refused first with 404 for an unknown id, then with 400 for a body that isn't a draft's, then for `already_approved`, `not_author` (even for an admin) or `stale`, and last with 400 for a change that can't be made.
 - An approval is of revision 1 unless it gives a `revision`. If that isn't the proposal's, it gets 409 `proposal_changed`, which doesn't say what the revision is now.
+- An approval whose body has no `services_version` counts as giving the list's version from when the proposal was first drafted. A correction doesn't reset that, and it's 0 for proposals from before the desk recorded it. Terms in the URL are ignored.
 - A corrected proposal's preview and impact report show the `revision` that they're of, so a correction between two pages can be seen. Those of revision 1 leave it out.
 - Any proposal can be previewed. An open one can be downloaded, and so can an approved one, however many were approved after it.
 - A stale proposal's download, narrowed or not, is refused with 409 `stale`, as a JSON error with no part of a file. One that's under way runs to its end if the proposal goes stale or is corrected meanwhile, with the moves that it began with.

@@ -101,6 +101,14 @@ fn services_changed_error() -> error.Error {
   error.conflict("The list of services has changed. Read it again.", code: "services_changed")
 }
 
+// It doesn't give the version, which an approver should only get along with the list or an impact.
+fn unreviewed_list_error() -> error.Error {
+  error.conflict(
+    "The list of services has changed. Review it, and send its version as services_version in the body.",
+    code: "services_changed",
+  )
+}
+
 // It doesn't give the revision, which an approver should only get along with what it does.
 fn proposal_changed_error() -> error.Error {
   error.conflict(
@@ -272,8 +280,11 @@ spec fn Terms.are_for(self, proposal: Proposal) -> Bool {
   @revision == proposal.revision or (@revision is none and proposal.revision == 1)
 }
 
-spec fn Terms.fit(self, listing: Listing) -> Bool {
-  @services_version is none or @services_version == listing.services_version
+// One who gives no version can only be taken to have seen the list that it was drafted under.
+spec fn Terms.fit(self, proposal: Proposal, listing: Listing) -> Bool {
+  @services_version == listing.services_version
+    or (@services_version is none
+      and proposal.services_version_at_draft == listing.services_version)
 }
 
 // They name each service that the proposal takes a last RP from.
@@ -303,7 +314,7 @@ fn Desk.approve(edit self, approver_id: Str, terms: Terms, now: Moment) {
       and waiting.approver_id is none
       and waiting.author_id != approver_id
       and waiting.is_against(old @current)
-      and terms.fit(old @listing)
+      and terms.fit(waiting, old @listing)
       and terms.accept(waiting, old @listing)
       and terms.are_for(waiting))
   claim if succeeds {
@@ -325,7 +336,7 @@ fn Desk.approve(edit self, approver_id: Str, terms: Terms, now: Moment) {
   claim if old @proposal is some(waiting) and waiting.author_id != approver_id {
     match status_of(waiting.approver_id, waiting.base_version, (old @current).version) {
       :open => waiting.before != (old @current).candidate_set
-        or if not terms.fit(old @listing) {
+        or if not terms.fit(waiting, old @listing) {
           fails error.Error { code: "services_changed", .. }
         } else if not terms.accept(waiting, old @listing) {
           fails error.Error { code: "outage", .. }
@@ -341,9 +352,8 @@ fn Desk.approve(edit self, approver_id: Str, terms: Terms, now: Moment) {
 
   @check_approver(approver_id)
   edit proposal = @proposal else panic("it was just checked")
-  if terms.services_version is some(reviewed) and reviewed != @listing.services_version {
-    fail services_changed_error()
-  }
+  reviewed_version = terms.services_version else proposal.services_version_at_draft
+  if reviewed_version != @listing.services_version { fail unreviewed_list_error() }
 
   outage = impact.outage(proposal.before.value, proposal.after.value, @listing.services.value.value)
   accepted = Set.of(terms.accept_outage)
@@ -499,7 +509,7 @@ fn keep_rules(
   // services, going by the list that's locked with it.
   claim if succeeds and is_approval(old desk, desk) and desk.proposal is some(approved) {
     desk.listing == (old desk).listing
-      and terms.fit(desk.listing)
+      and terms.fit(approved, desk.listing)
       and every service in desk.listing.services.value.value {
         if impact.loses_rp(
           service,

@@ -765,7 +765,8 @@ test "any engineer replaces the list of services, from its current version" {
 
     expect put_services(bo, 1, []).body == `{"version":2}`
     expect ann.get("/services").body == `{"version":2,"changed_by":"bo","services":[]}`
-    expect ann.get(proposal).text_at("status") == "open" and approve(bo, proposal).status() == 200
+    expect ann.get(proposal).text_at("status") == "open"
+    expect approve(bo, proposal, under_list(2)).status() == 200
   })
 }
 
@@ -921,7 +922,7 @@ test "an open proposal's impact follows the list, and an approved one's never ch
     ]
     expect_impact_file(bo, 2, rows)
 
-    expect approve(bo, proposal).status() == 200
+    expect approve(bo, proposal, under_list(2)).status() == 200
     expect put_services(ann, 2, three_services()).body == `{"version":3}`
     expect ann.get("{proposal}/impact").body == impact.body
     expect_impact_file(ann, 2, rows)
@@ -986,7 +987,8 @@ test "an impact's file that's under way outlasts a new list and another's approv
       () => (bo.get("{proposal}/impact.csv"), Clock.now()),
       () => {
         wait(50ms)
-        expect put_services(ann, 1, []).status() == 200 and approve(bo, rival).status() == 200
+        expect put_services(ann, 1, []).status() == 200
+        expect approve(bo, rival, under_list(2)).status() == 200
         Clock.now()
       },
     )
@@ -1021,8 +1023,9 @@ test "proposals from before there were services still open" {
       expect_no_impact(admin, "/proposals/1")
       expect admin.get("/proposals/2/impact").int_at("moved") == 17
       expect admin.get("/proposals/1").json_at("accepted_outage") == "[]"
-      expect is_outage(approve(admin, "/proposals/2"), "feeds")
-      expect approve(admin, "/proposals/2", accepting(["feeds", "paging", "tv"])).status() == 200
+      expect is_outage(approve(admin, "/proposals/2", under_list(1)), "feeds")
+      expect approve(admin, "/proposals/2", under_list(1, ["feeds", "paging", "tv"])).status()
+        == 200
     },
   )
 }
@@ -1073,6 +1076,11 @@ test "an approval's other refusals come before those for its body" {
 
 fn accepting(names: [Str]) -> Text {
   json.object().put("accept_outage", names.map(name => "{name}")).finish()
+}
+
+fn under_list(version: Int, accepted: [Str] = []) -> Text {
+  names = accepted.map(name => "{name}")
+  json.object().put("services_version", version).put("accept_outage", names).finish()
 }
 
 fn is_outage(reply: Reply, name: Str) -> Bool {
@@ -1149,10 +1157,10 @@ test "an outage names a service just as it's spelled" {
     names = ["NULL", `a "b", \c {service}`, "📺".repeat(100)]
     expect put_services(ann, 0, names.map(name => service(name, ["239.0.0.1"]))).status() == 200
     for at, name in names {
-      expect is_outage(approve(bo, proposal, accepting(names[..at])), name)
+      expect is_outage(approve(bo, proposal, under_list(1, names[..at])), name)
     }
 
-    expect approve(bo, proposal, accepting(names)).status() == 200
+    expect approve(bo, proposal, under_list(1, names)).status() == 200
     for at, name in names {
       expect bo.get(proposal).text_at("accepted_outage.{at}") == name
     }
@@ -1162,9 +1170,9 @@ test "an outage names a service just as it's spelled" {
 test "an approval that races a new list is wholly under the old list or the new one" {
   with_server(() => {
     (ann, bo) = two_engineers()
-    proposal = draft_removal(ann, bo)
     tv = service("tv", ["239.0.0.1"])
     expect put_services(ann, 0, [tv]).status() == 200
+    proposal = draft_removal(ann, bo)
     replies = simulate(only: [], () => tasks.map_index(3, at => match at {
       0 => approve(bo, proposal, accepting(["tv"]))
       1 => put_services(ann, 1, [tv, service("feeds", ["239.0.0.2"])])
@@ -1178,7 +1186,7 @@ test "an approval that races a new list is wholly under the old list or the new 
       expect shown.json_at("accepted_outage") == `["tv"]` and impact.body == replies[2].body
       expect impact.int_at("services_version") == 1
     } else {
-      expect is_outage(replies[0], "feeds") and shown.text_at("status") == "open"
+      expect is_refused(replies[0], 409, "services_changed") and shown.text_at("status") == "open"
       expect impact.int_at("services_version") == 2
     }
   })
@@ -1558,7 +1566,7 @@ type ListSize = Int where 0 <= it <= 2
 type Action =
   | draft(by: Engineer, host: Host?)
   | correct(by: Engineer, age: u8, host: Host?)
-  | approve(by: Engineer, age: u8, accepts: ListSize, gives_revision: Bool)
+  | approve(by: Engineer, age: u8, accepts: ListSize, gives_revision: Bool, gives_version: Bool)
   | put_list(by: Engineer, size: ListSize)
   | crash
 
@@ -1572,6 +1580,7 @@ data ModelProposal {
   revision: Int = 1,
   path: Text,
   list: ModelList = ModelList {},  // The current one, until the approval.
+  has_later_list: Bool = false,
 }
 
 // Each has just the group 239.0.0.1.
@@ -1653,13 +1662,14 @@ test "each proposal keeps its own moves, and its status says what an approval do
 test "the model agrees about an outage whose list grows" {
   compare_with_model([
     :draft(:ann, 1),
-    :approve(:bo, 0, 0, false),
+    :approve(:bo, 0, 0, false, false),
     :draft(:ann, none),
     :put_list(:bo, 1),
-    :approve(:bo, 0, 0, false),
+    :approve(:bo, 0, 0, false, true),
     :put_list(:ann, 2),
-    :approve(:bo, 0, 1, false),
-    :approve(:bo, 0, 2, false),
+    :approve(:bo, 0, 1, false, true),
+    :approve(:bo, 0, 2, false, false),
+    :approve(:bo, 0, 2, false, true),
     :put_list(:bo, 0),
     :crash,
   ])
@@ -1669,15 +1679,15 @@ test "the model agrees about a proposal that's corrected into an outage" {
   compare_with_model([
     :draft(:ann, 1),
     :draft(:bo, 2),
-    :approve(:bo, 1, 0, true),
+    :approve(:bo, 1, 0, true, false),
     :correct(:bo, 0, 3),
     :put_list(:bo, 1),
     :draft(:ann, 2),
     :correct(:bo, 0, 3),
     :correct(:ann, 0, none),
-    :approve(:bo, 0, 0, true),
-    :approve(:bo, 0, 1, false),
-    :approve(:bo, 0, 1, true),
+    :approve(:bo, 0, 0, true, false),
+    :approve(:bo, 0, 1, false, false),
+    :approve(:bo, 0, 1, true, false),
     :correct(:ann, 0, 3),
   ])
 }
@@ -1695,10 +1705,15 @@ fn model_changes(old_rp: Str, new_rp: Str) -> List<Text> {
   changes
 }
 
-fn model_terms(accepts: ListSize, revision: Int?) -> Text {
-  names = model_services[..accepts]
-  given = revision else return if accepts == 0 { "" } else { accepting(names) }
-  json.object().put("revision", given).put("accept_outage", names.map(name => "{name}")).finish()
+fn model_terms(accepts: ListSize, revision: Int?, version: Int?) -> Text {
+  var fields = List<Text>()
+  if accepts > 0 {
+    fields.push("\"accept_outage\":{json.encode(model_services[..accepts])}")
+  }
+
+  if revision is some(given) { fields.push("\"revision\":{given}") }
+  if version is some(given) { fields.push("\"services_version\":{given}") }
+  if fields.is_empty() { "" } else { "\{{fields.join(",")}}" }
 }
 
 fn compare_with_model(actions: [Action]) {
@@ -1731,10 +1746,16 @@ fn compare_with_model(actions: [Action]) {
             expect reply.int_at("revision") == chosen.revision
           }
         }
-        :approve(approver, age, accepts, gives_revision) => if not proposals.is_empty() {
+        :approve(
+          approver, age, accepts, gives_revision, gives_version,
+        ) => if not proposals.is_empty() {
           at = proposals.size - 1 - Int(age) % proposals.size
           chosen = proposals[at]
-          terms = model_terms(accepts, if gives_revision { chosen.revision } else { none })
+          terms = model_terms(
+            accepts,
+            if gives_revision { chosen.revision } else { none },
+            if gives_version { list.version } else { none },
+          )
           reply = approve(clients[Int(approver)], chosen.path, terms)
           if chosen.status == "approved" {
             expect is_refused(reply, 409, "already_approved")
@@ -1742,6 +1763,8 @@ fn compare_with_model(actions: [Action]) {
             expect is_refused(reply, 403, "own_proposal")
           } else if chosen.status == "stale" {
             expect is_refused(reply, 409, "stale")
+          } else if chosen.has_later_list and not gives_version {
+            expect is_refused(reply, 409, "services_changed")
           } else if accepts < chosen.services_lost() {
             expect is_outage(reply, model_services[accepts])
           } else if chosen.revision > 1 and not gives_revision {
@@ -1762,6 +1785,7 @@ fn compare_with_model(actions: [Action]) {
           list = ModelList { version: list.version + 1, author, size }
           for edit proposal in proposals {
             if proposal.status != "approved" { proposal.list = list }
+            proposal.has_later_list = true
           }
         }
         :crash => {

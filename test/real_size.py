@@ -152,7 +152,7 @@ def put_services(token, services):
     new = {"version": call(token, "/services")["version"], "services": services}
     body = json.dumps(new, separators=(",", ":"), ensure_ascii=False).encode()
     print(f"{len(services)} services in {len(body)} bytes")
-    read_in_time(token, "/services", body, "PUT")
+    return json.loads(read_in_time(token, "/services", body, "PUT"))["version"]
 
 
 def read_moves(token, proposal, groups):
@@ -225,18 +225,18 @@ def largest_impacts(ann, bo):
     blocks = [[f"{start + 256 * n + 256 - (1 << 33 - length)}/{length}" for length in [25, 26, 27]]
               for n in range(1000)]
     most = [{"name": f"{n}", "owner": "o", "ranges": scattered(28) + blocks[n]} for n in range(1000)]
-    put_services(ann, most)
+    version = put_services(ann, most)
     assert check_impact(bo, proposal, most, moves) > 240_000
-    read_in_time(bo, proposal + "/approve", {})
+    read_in_time(bo, proposal + "/approve", {"services_version": version})
     outage = draft(ann, removals(192))
 
     # Each of these loses its RP, and their names take 1.2 MB when they're escaped.
     names = [chr(0x1F300 + n) * 100 for n in range(1000)]
-    put_services(ann, [
+    version = put_services(ann, [
         {"name": name, "owner": "o", "ranges": [f"{start + 256 * n}/24"]}
         for n, name in enumerate(names)
     ])
-    read_in_time(bo, outage + "/approve", {"accept_outage": names})
+    read_in_time(bo, outage + "/approve", {"services_version": version, "accept_outage": names})
     assert call(bo, outage)["accepted_outage"] == names
 
 
