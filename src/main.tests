@@ -578,6 +578,10 @@ test "the moves download as CSV" {
 
 fn expect_file(reply: Reply, name: Str, rows: Str, header: Str = csv_header) {
   expect reply.status() == 200 and reply.body == "{header}{rows}"
+  expect_named(reply, name)
+}
+
+fn expect_named(reply: Reply, name: Str) {
   expect reply.header("content-disposition")
     == "attachment; filename=\"{name}\"; filename*=UTF-8''{name}"
 }
@@ -1446,6 +1450,23 @@ test "a corrected proposal's preview and impact say which revision they're of" {
     next = bo.get(paths[0]).text_at("next")
     expect correct(ann, "/proposals/2", [removal, widening]).status() == 200
     expect bo.get("{paths[0]}&from={next}").int_at("revision") == 3
+  })
+}
+
+test "a corrected proposal's files say which revision they're of" {
+  with_faulty_draft((ann, bo) => {
+    files = [
+      ("moves.csv", "moves.csv"),
+      ("moves.csv?groups=239.1.0.0/16", "moves-only-239.1.0.0_16.csv"),
+      ("impact.csv", "impact.csv"),
+    ]
+    for stem in ["proposal-2", "proposal-2-revision-2", "proposal-2-revision-3"] {
+      for (path, ending) in files {
+        expect_named(bo.get("/proposals/2/{path}"), "{stem}-{ending}")
+      }
+
+      expect correct(ann, "/proposals/2", [set_priority("10.0.0.1", 30)]).status() == 200
+    }
   })
 }
 
