@@ -1645,7 +1645,8 @@ fn json_of_rp(rp: Str) -> Text {
   if rp == "none" { "null" } else { json.quote(rp) }
 }
 
-fn expect_shown(client: TestClient, proposals: [ModelProposal]) {
+// `files` has each `moves.csv` that has been downloaded, by its name.
+fn expect_shown(client: TestClient, proposals: [ModelProposal], edit files: Map<Text, Text>) {
   listed = client.get("/proposals")
   expect listed.int_at("items.size") == proposals.size
   for age, proposal in proposals.reversed() {
@@ -1662,6 +1663,8 @@ fn expect_shown(client: TestClient, proposals: [ModelProposal]) {
       expect_no_stale_file(file)
     } else {
       expect_file(file, "proposal-{proposals.size - age}-moves.csv", row)
+      earliest = files.get_or_insert(file.header("content-disposition"), file.body)
+      expect file.body == earliest
     }
 
     preview = client.get("{proposal.path}/preview")
@@ -1742,6 +1745,7 @@ fn compare_with_model(actions: [Action]) {
     (ann, bo) = two_engineers()
     clients = [ann, bo]
     var proposals = List<ModelProposal>(), rp: Text = "none", list = ModelList {}
+    var files = Map<Text, Text>()
     for action in actions {
       match action {
         :draft(author, host) => {
@@ -1818,7 +1822,7 @@ fn compare_with_model(actions: [Action]) {
       current = ann.get("/candidates")
       expect current.int_at("version") == proposals.count(each_one => each_one.status == "approved")
       expect rp == "none" or current.text_at("candidate_set.candidates.0.address") == rp
-      expect_shown(bo, proposals)
+      expect_shown(bo, proposals, edit files)
     }
   })
 }

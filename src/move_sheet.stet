@@ -4,6 +4,12 @@ import ./impact { Line }
 import ./ipv4 { Address, Group, Range, dotted }
 import ./moves { Move }
 
+// The name of each of a revision's files begins with this.
+pub spec fn stem_of(id: Int, revision: Int) -> [u8] {
+  first = "proposal-" + signed_decimal(id)
+  if revision == 1 { first } else { first + "-revision-" + signed_decimal(revision) }
+}
+
 // The name says so if any group is left out, since the rows alone would read as all that moves.
 pub fn file_name(id: Int, groups: Range) -> Text {
   claim (result == "proposal-{id}-moves.csv") == every group: Group { groups.has(group) }

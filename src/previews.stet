@@ -155,6 +155,13 @@ fn download(
     }
   }
 
+  // Its name says which revision it holds.
+  claim before sheets.download(named, _) {
+    any load(_, _) returned loaded {
+      named.starts_with(move_sheet.stem_of(id, loaded.revision) + "-moves")
+    }
+  }
+
   // It's begun exactly if the proposal is approved or open. Any other is refused as stale.
   claim load.calls.size <= 1
   claim before http.Stream.send_with(_, _, _) {

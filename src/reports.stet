@@ -127,6 +127,16 @@ fn download(engineer: SignedIn<Text>, edit out: http.Stream, request: Request, i
     }
   }
 
+  // Its name says which revision it holds.
+  claim load.calls.size <= 1
+  claim before http.Stream.send_with(_, response, _) {
+    any sheets.download(named, _) returned file {
+      identical(file, response) and any load(_, _) returned loaded {
+        named == move_sheet.stem_of(id, loaded.proposal.revision) + "-impact.csv"
+      }
+    }
+  }
+
   // Nothing else writes to it.
   claim never uses http.BodyWriter.add except [send_file]
   claim never uses http.BodyWriter.add_now
