@@ -1,8 +1,7 @@
 # Notes
 
 ## Open questions about the spec
-- **Is it right that approving a corrected proposal takes its `revision`?** The ticket for corrections doesn't ask for that. But without it, an author could replace the changes after a second engineer has previewed them, and the approval would apply what nobody reviewed, against rule 5. So rule 5 is kept, and a proposal that was never corrected is approved as before.
-- **Should a download's name say which revision it's of?** The ticket doesn't rename them, so a file from before a correction has the same name as one from after it.
+- **Should `impact.csv`'s name say which list of services it goes by?** The ticket's cases fix its name with no version in it, but an open proposal's impact follows the list. So two of one name are of the same revision's moves, yet have different rows if a list was put between them. Rule 18 covers them only under one list.
 
 ## Rules that must always hold
 1. A group that any candidate covers gets exactly one RP: the lowest priority, then the highest hash, then the highest address. The order of the candidates never matters.
@@ -16,12 +15,13 @@
 9. A set never lists an address twice, and is read back as it was stored.
 10. A proposal is shown as `open` exactly when a second engineer can approve it, if they give its revision and the list's version, and accept any outage that it causes.
 11. A newly added admin can disable every earlier admin, and no earlier admin can disable them.
-12. A whole file named `proposal-ID-moves.csv` lists every move of that proposal as it was when the download began, which was open or approved.
+12. A whole file named `proposal-ID-moves.csv` lists every move of that proposal's revision 1, and `proposal-ID-revision-N-moves.csv` every move of its revision N. The proposal was open or approved when the download began.
 13. An impact report and its file count and list exactly the preview's moves among the groups in use, which are those in any service's ranges.
 14. No approval takes the last RP from a group in use unless the approver named each of its services, even if the list of services changes at that moment.
 15. An approved proposal never changes, and nor does its impact.
 16. Only its author can correct a proposal.
 17. No approval goes by a list of services that was put after the proposal was drafted, unless the approver gave its version.
+18. Two whole files of a proposal's moves that have the same name list the same moves.
 
 ## Other rules that a user would notice
 - A longer range doesn't win first. Every candidate that covers a group is compared, as in RFC 2362, so routers that follow RFC 7761 can choose another RP where ranges of different lengths overlap.
@@ -37,8 +37,9 @@
 - An approval whose body has no `services_version` counts as giving the list's version from when the proposal was first drafted. A correction doesn't reset that, and it's 0 for proposals from before the desk recorded it. Terms in the URL are ignored.
 - A corrected proposal's preview and impact report show the `revision` that they're of, so a correction between two pages can be seen. Those of revision 1 leave it out.
 - Any proposal can be previewed. An open one can be downloaded, and so can an approved one, however many were approved after it.
-- A stale proposal's download, narrowed or not, is refused with 409 `stale`, as a JSON error with no part of a file. One that's under way runs to its end if the proposal goes stale or is corrected meanwhile, with the moves that it began with.
+- A stale proposal's download, narrowed or not, is refused with 409 `stale`, as a JSON error with no part of a file. One that's under way runs to its end if the proposal goes stale or is corrected meanwhile, with the name and the moves that it began with.
 - A download that `?groups=` narrows is named `proposal-ID-moves-only-FIRST_LENGTH.csv`, from the prefix's first address and its length. With no `?groups=`, or with 224.0.0.0/4, it's `proposal-ID-moves.csv`.
+- From revision 2 on, each of a proposal's files, narrowed or not, has `-revision-N` straight after the id.
 - A proposal's changes are made in order. Adding a candidate that exists, or updating or removing one that doesn't, refuses the whole draft. A proposal that moves no group is allowed.
 - A group that gains its first RP or loses its last is a move. The missing RP is null in JSON, and `none` in CSV.
 - Neighboring groups that make the same move share a row, so a row needn't be a prefix. A long run may be split where a page ends. The order of the candidates never changes a page.

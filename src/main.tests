@@ -859,10 +859,14 @@ fn expect_no_impact(engineer: TestClient, proposal: Str) {
   }
 }
 
-fn expect_impact_file(engineer: TestClient, id: Int, rows: [Str]) {
+fn file_name(id: Int, revision: Int, ending: Str) -> Text {
+  if revision < 2 { "proposal-{id}-{ending}" } else { "proposal-{id}-revision-{revision}-{ending}" }
+}
+
+fn expect_impact_file(engineer: TestClient, id: Int, rows: [Str], revision: Int = 1) {
   expect_file(
     engineer.get("/proposals/{id}/impact.csv"),
-    "proposal-{id}-impact.csv",
+    file_name(id, revision, "impact.csv"),
     rows.map(row => "{row}\r\n").join(""),
     header: "service,owner,first_group,last_group,old_rp,new_rp\r\n",
   )
@@ -1335,9 +1339,9 @@ test "a second correction leaves nothing of the first, and counts once if it's s
       expect bo.get("/proposals/2/preview").json_at("moves")
         == `[{"first_group":"239.0.0.0","last_group":"239.255.255.255","old_rp":"10.0.0.1","new_rp":"10.0.0.2"}]`
       row = "239.0.0.0,239.255.255.255,10.0.0.1,10.0.0.2\r\n"
-      expect_file(bo.get("/proposals/2/moves.csv"), "proposal-2-moves.csv", row)
+      expect_file(bo.get("/proposals/2/moves.csv"), "proposal-2-revision-3-moves.csv", row)
       expect_tv_impact(bo, moved: 8, lost: 0)
-      expect_impact_file(bo, 2, ["tv,Video,239.1.0.8,239.1.0.15,10.0.0.1,10.0.0.2"])
+      expect_impact_file(bo, 2, ["tv,Video,239.1.0.8,239.1.0.15,10.0.0.1,10.0.0.2"], revision: 3)
       kill()
       start([])
     }
@@ -1540,7 +1544,11 @@ test "a download that's under way keeps to its revision when the proposal is cor
   with_server(() => {
     (ann, bo) = two_engineers()
     proposal = draft_wide_tie(ann, bo)
-    path = "{proposal}/{each("moves.csv?groups=239.0.0.0/11", "impact.csv")}"
+    (part, ending) = each(
+      ("moves.csv?groups=239.0.0.0/11", "moves-only-239.0.0.0_11.csv"),
+      ("impact.csv", "impact.csv"),
+    )
+    path = "{proposal}/{part}"
     whole = bo.get(path)
     ((file, ended_at), corrected_at) = tasks.all(
       () => (bo.get(path), Clock.now()),
@@ -1552,7 +1560,11 @@ test "a download that's under way keeps to its revision when the proposal is cor
     )
     expect corrected_at < ended_at
     expect file.status() == 200 and file.body == whole.body
-    expect bo.get(path).body.lines().size == 1
+    expect_named(file, "proposal-2-{ending}")
+
+    later = bo.get(path)
+    expect later.body.lines().size == 1
+    expect_named(later, "proposal-2-revision-2-{ending}")
   })
 }
 
@@ -1633,7 +1645,7 @@ fn expect_impact_shown(client: TestClient, id: Int, proposal: ModelProposal) {
     expect_no_impact(client, proposal.path)
   } else {
     rows = moved.map(name => "{name},NOC,239.0.0.1,239.0.0.1,{old_rp},{new_rp}")
-    expect_impact_file(client, id, rows.map(row => row[..]))
+    expect_impact_file(client, id, rows.map(row => row[..]), proposal.revision)
   }
 
   if proposal.status == "approved" {
@@ -1662,7 +1674,7 @@ fn expect_shown(client: TestClient, proposals: [ModelProposal], edit files: Map<
     if proposal.status == "stale" {
       expect_no_stale_file(file)
     } else {
-      expect_file(file, "proposal-{proposals.size - age}-moves.csv", row)
+      expect_file(file, file_name(proposals.size - age, proposal.revision, "moves.csv"), row)
       earliest = files.get_or_insert(file.header("content-disposition"), file.body)
       expect file.body == earliest
     }

@@ -151,7 +151,9 @@ fn download(
   // It's named for this proposal and those groups.
   claim before http.Stream.send_with(_, response, _) {
     any sheets.download(named, _) returned file {
-      identical(file, response) and named == move_sheet.file_name(id, within.groups)
+      identical(file, response) and any load(_, _) returned loaded {
+        named == move_sheet.file_name(id, loaded.revision, within.groups)
+      }
     }
   }
 
@@ -186,7 +188,7 @@ fn download(
     fail desk.stale_error()
   }
 
-  name = move_sheet.file_name(id, within.groups)
+  name = move_sheet.file_name(id, loaded.revision, within.groups)
   out.send_with(sheets.download(name, csv.Writer.for_programs(',')), to => {
     // The response only ends well if the file was sent whole, and just once.
     claim if succeeds { send_file returned _ and send_file.calls.size == 1 }

@@ -151,7 +151,8 @@ fn download(engineer: SignedIn<Text>, edit out: http.Stream, request: Request, i
   survey = request.compute(() => loaded.survey())
   prove any Loaded.survey(_) returned found { found == survey and loaded.has_survey(found) }
   prove loaded.has_survey(survey)
-  file = sheets.download("proposal-{id}-impact.csv", csv.Writer.for_programs(','))
+  name = move_sheet.impact_file_name(id, proposal.revision)
+  file = sheets.download(name, csv.Writer.for_programs(','))
   out.send_with(file, to => send_file(edit to, survey))
 }
 
