@@ -391,15 +391,6 @@ test "a proposal can't be approved once the set has changed, even if it changes 
   })
 }
 
-test "a proposal can be approved after its author is disabled" {
-  with_server(() => {
-    (ann, bo) = two_engineers()
-    proposal = draft(ann, [add("10.0.0.1", 10)])
-    expect signed_in("admin").post("/engineers/ann/disable", "").status() == 204
-    expect approve(bo, proposal).status() == 200 and bo.get(proposal).text_at("author") == "ann"
-  })
-}
-
 test "of several approvals at once, only one is applied" {
   with_server(() => {
     (ann, bo) = two_engineers()
@@ -1585,6 +1576,41 @@ test "an outage can't be approved unseen by emptying or widening the list" {
     expect stored_rows() == rows
     reviewed = `{"services_version":2,"accept_outage":["tv"]}`
     expect approve(bo, "/proposals/2", reviewed).status() == 200
+  })
+}
+
+// ## A disabled author
+
+test "a proposal goes stale when its author is disabled, even for their new account" {
+  with_server(() => {
+    (ann, bo) = two_engineers()
+    admin = signed_in("admin")
+    (proposal, other) = (draft_drain(ann, bo), draft(bo, [set_priority("10.0.0.2", 30)]))
+    kept = [
+      "/candidates",
+      "/proposals/1",
+      "/proposals/1/preview",
+      other,
+      "{proposal}/preview",
+      "{proposal}/impact",
+    ]
+    bodies = kept.map(path => bo.get(path).body)
+    expect disable(admin, "ann").status() == 204
+
+    rows = stored_rows()
+    for approver in [bo, add_engineer(admin, "ann2")] {
+      for terms in ["", under_list(7), "yes"] {
+        refusal = approve(approver, proposal, terms)
+        expect is_refused(refusal, 409, "stale") and refusal.text_at("error").contains("disabled")
+      }
+    }
+
+    expect bo.get(proposal).text_at("status") == "stale"
+    expect bo.get(proposal).text_at("author") == "ann"
+    expect bo.get("/proposals").text_at("items.1.status") == "stale"
+    for part in ["moves.csv", "impact.csv"] { expect_no_stale_file(bo.get("{proposal}/{part}")) }
+    expect stored_rows() == rows and kept.map(path => bo.get(path).body) == bodies
+    expect approve(admin, other).status() == 200
   })
 }
 
