@@ -139,6 +139,21 @@ pub fn listing(_: SignedIn<Text>) -> sql.Rows<Listing> { Listing.rows().read_onl
 
 pub fn proposals(_: SignedIn<Text>) -> sql.Rows<Proposal> { Proposal.rows().read_only() }
 
+pub data Account is Row { id: Text, disabled: Bool }
+
+// The library only lets a statement read accounts' names.
+pub fn accounts(_: SignedIn<Text>) -> sql.Rows<Account> {
+  db.unchecked(sql.any_read_only_table("st_member", "id, disabled", "true"))
+}
+
+pub fn author_is_disabled(edit tx: Tx, engineer: SignedIn<Text>, id: Int) -> Bool {
+  tx.one<Bool>("""
+    select disabled from {accounts(engineer)} author
+    where author.id = (select author_id from {proposals(engineer)} where id = {id})
+    """)
+    == true
+}
+
 // The highest role among the other accounts, disabled or not, or 0 if there are none. The library
 // has no way to read roles inside a transaction, and a checked statement can't name its table.
 pub fn highest_other_role(edit tx: Tx, added: NewMember) -> Int {
@@ -150,7 +165,8 @@ pub fn highest_other_role(edit tx: Tx, added: NewMember) -> Int {
 // ## Writing
 
 // The current set and the list of services, locked together with one proposal or none.
-pub data Desk { current: Current, listing: Listing, proposal: Proposal? }
+// `author_is_disabled` is about that proposal's author, and is only read.
+pub data Desk { current: Current, listing: Listing, proposal: Proposal?, author_is_disabled: Bool }
 
 // Replaces the list that has this version, and returns the next version.
 pub fn replace_services(
@@ -395,6 +411,7 @@ fn update(
     current: Current { version: 0, candidate_set: AsText(CandidateSet.empty()) },
     listing: Listing {},
     proposal: none,
+    author_is_disabled: id is some(wanted) and author_is_disabled(edit tx, caller, wanted),
   }
 
   (_, saved) = db_group.update_several(
@@ -492,6 +509,11 @@ fn keep_rules(
     } else {
       desk.current == (old desk).current
     }
+  }
+
+  // Once an engineer is disabled, no proposal of theirs is approved, or changed in any other way.
+  claim if succeeds and (old desk).author_is_disabled and (old desk).proposal is some(was) {
+    desk.proposal == was and desk.current == (old desk).current
   }
 
   // Nobody approves a revision other than the one that they reviewed.

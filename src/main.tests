@@ -1621,18 +1621,20 @@ type Host = Int where 1 <= it <= 3
 type ListSize = Int where 0 <= it <= 2
 
 // A draft or a correction makes 10.0.0.`host` the only candidate, or leaves none. `age` counts back
-// from the newest proposal. A list has the first `size` of `model_services`.
+// from the newest proposal. A list has the first `size` of `model_services`. Replacing an account
+// disables it, and gives its engineer another.
 type Action =
   | draft(by: Engineer, host: Host?)
   | correct(by: Engineer, age: u8, host: Host?)
   | approve(by: Engineer, age: u8, accepts: ListSize, gives_revision: Bool, gives_version: Bool)
   | put_list(by: Engineer, size: ListSize)
+  | replace_account(of: Engineer)
   | crash
 
 type Actions = List<Action> where it.size <= 10
 
 data ModelProposal {
-  author: Engineer,
+  author: Text,
   old_rp: Text,
   new_rp: Text,
   status: Text = "open",
@@ -1645,7 +1647,7 @@ data ModelProposal {
 // Each has just the group 239.0.0.1.
 const model_services = ["feeds", "tv"]
 
-data ModelList { version: Int = 0, author: Engineer = :ann, size: ListSize = 0 }
+data ModelList { version: Int = 0, author: Text = "", size: ListSize = 0 }
 
 fn ModelProposal.services_lost(self) -> ListSize {
   if @old_rp != "none" and @new_rp == "none" { @list.size } else { 0 }
@@ -1659,7 +1661,7 @@ fn expect_impact_shown(client: TestClient, id: Int, proposal: ModelProposal) {
     expect is_refused(impact, 409, "no_services")
   } else {
     expect impact.int_at("services_version") == list.version
-    expect impact.text_at("changed_by") == list.author.name
+    expect impact.text_at("changed_by") == list.author
     lost = min(proposal.services_lost(), 1)
     expect impact.json_at("services")
       == "[{moved.map(name => affected(name, "NOC", 1, 1, lost)).join(",")}]"
@@ -1754,6 +1756,21 @@ test "the model agrees about a proposal that's corrected into an outage" {
   ])
 }
 
+test "the model agrees about an engineer whose account is replaced" {
+  compare_with_model([
+    :put_list(:ann, 1),
+    :draft(:ann, 1),
+    :approve(:bo, 0, 0, false, false),
+    :draft(:ann, 2),
+    :draft(:bo, 3),
+    :replace_account(:ann),
+    :approve(:ann, 1, 0, false, false),
+    :correct(:ann, 1, 3),
+    :crash,
+    :approve(:ann, 0, 0, false, false),
+  ])
+}
+
 fn model_rp(host: Host?) -> Text { host.map(number => "10.0.0.{number}") else "none" }
 
 fn model_changes(old_rp: Str, new_rp: Str) -> List<Text> {
@@ -1781,7 +1798,7 @@ fn model_terms(accepts: ListSize, revision: Int?, version: Int?) -> Text {
 fn compare_with_model(actions: [Action]) {
   with_server(() => {
     (ann, bo) = two_engineers()
-    clients = [ann, bo]
+    var clients = [ann, bo], names: List<Text> = ["ann", "bo"]
     var proposals = List<ModelProposal>(), rp: Text = "none", list = ModelList {}
     var files = Map<Text, Text>()
     for action in actions {
@@ -1789,7 +1806,13 @@ fn compare_with_model(actions: [Action]) {
         :draft(author, host) => {
           new_rp = model_rp(host)
           path = draft(clients[Int(author)], model_changes(rp, new_rp))
-          proposals.push(ModelProposal { author, old_rp: rp, new_rp, path, list })
+          proposals.push(ModelProposal {
+            author: names[Int(author)],
+            old_rp: rp,
+            new_rp,
+            path,
+            list,
+          })
         }
         :correct(engineer, age, host) => if not proposals.is_empty() {
           at = proposals.size - 1 - Int(age) % proposals.size
@@ -1798,7 +1821,7 @@ fn compare_with_model(actions: [Action]) {
           reply = correct(clients[Int(engineer)], chosen.path, changes)
           if chosen.status == "approved" {
             expect is_refused(reply, 409, "already_approved")
-          } else if chosen.author != engineer {
+          } else if chosen.author != names[Int(engineer)] {
             expect is_refused(reply, 403, "not_author")
           } else if chosen.status == "stale" {
             expect is_refused(reply, 409, "stale")
@@ -1822,7 +1845,7 @@ fn compare_with_model(actions: [Action]) {
           reply = approve(clients[Int(approver)], chosen.path, terms)
           if chosen.status == "approved" {
             expect is_refused(reply, 409, "already_approved")
-          } else if chosen.author == approver {
+          } else if chosen.author == names[Int(approver)] {
             expect is_refused(reply, 403, "own_proposal")
           } else if chosen.status == "stale" {
             expect is_refused(reply, 409, "stale")
@@ -1845,11 +1868,24 @@ fn compare_with_model(actions: [Action]) {
         :put_list(author, size) => {
           listed = model_services[..size].reversed().map(name => service(name, ["239.0.0.1"]))
           expect put_services(clients[Int(author)], list.version, listed).status() == 200
-          list = ModelList { version: list.version + 1, author, size }
+          list = ModelList { version: list.version + 1, author: names[Int(author)], size }
           for edit proposal in proposals {
             if proposal.status != "approved" { proposal.list = list }
             proposal.has_later_list = true
           }
+        }
+        :replace_account(engineer) => {
+          admin = signed_in("admin")
+          edit name = names[Int(engineer)]
+          expect disable(admin, name).status() == 204
+          for edit proposal in proposals {
+            if proposal.author == name and proposal.status != "approved" {
+              proposal.status = "stale"
+            }
+          }
+
+          name.add("2")
+          clients[Int(engineer)] = add_engineer(admin, name)
         }
         :crash => {
           kill()
@@ -1857,10 +1893,10 @@ fn compare_with_model(actions: [Action]) {
         }
       }
 
-      current = ann.get("/candidates")
+      current = clients[0].get("/candidates")
       expect current.int_at("version") == proposals.count(each_one => each_one.status == "approved")
       expect rp == "none" or current.text_at("candidate_set.candidates.0.address") == rp
-      expect_shown(bo, proposals, edit files)
+      expect_shown(clients[1], proposals, edit files)
     }
   })
 }
