@@ -22,6 +22,7 @@
 16. Only its author can correct a proposal.
 17. No approval goes by a list of services that was put after the proposal was drafted, unless the approver gave its version.
 18. Two whole files of a proposal's moves that have the same name list the same moves.
+19. Once an engineer is disabled, no proposal of theirs is newly approved, or shown as `open`.
 
 ## Other rules that a user would notice
 - A longer range doesn't win first. Every candidate that covers a group is compared, as in RFC 2362, so routers that follow RFC 7761 can choose another RP where ranges of different lengths overlap.
@@ -29,7 +30,7 @@
 - The set starts empty. Proposals add and remove candidates too, so no change skips the second engineer.
 - A proposal can change a group range's mask or the hash mask, which starts at 30 bits.
 - A proposal is tied to the set that it was drafted on. Every preview is against that set, and the approval checks it. A proposal that nobody previewed can be approved.
-- A proposal goes stale as soon as any other is approved, even if the set later changes back. It can't then be corrected or refreshed, so draft another. No proposal can be withdrawn.
+- A proposal goes stale as soon as any other is approved, even if the set later changes back. So does one that isn't approved when its author is disabled, however long ago that was. It can't then be corrected or refreshed, so draft another. No proposal can be withdrawn.
 - A correction replaces an open proposal's title and all of its changes, which are made to its `before`, with a draft's rules and limits. The proposal keeps its id, `author`, `drafted_at`, `base_version` and `before`.
 - Every proposal starts at `revision` 1, and each correction adds 1, even if nothing differs. Earlier revisions aren't kept.
 - A correction is refused first with 404 for an unknown id, then with 400 for a body that isn't a draft's, then for `already_approved`, `not_author` (even for an admin) or `stale`, and last with 400 for a change that can't be made.
@@ -62,5 +63,5 @@
 - Admins from before the desk ranked them count as earlier than any who is added since, and can't disable each other.
 - Adding an admin takes nothing from an earlier one, and the accounts that a disabled admin added keep working.
 - Starting the server with an `ADMIN_NAME` that already has an account changes nothing: nobody is enabled again, made an admin or moved up.
-- A disabled engineer's sessions end at once, and a download that's under way breaks off at its next page. Their open proposals can still be approved.
+- A disabled engineer's sessions end at once, and a download that's under way breaks off at its next page. Their approved proposals stay approved.
 - A session lasts 30 days. There's no password reset, so an admin disables the account and adds another.

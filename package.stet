@@ -6,4 +6,4 @@ limits src/main.stet
   may connect to $DATABASE_URL
 
   // One file names the tables, and holds the only way to write to them.
-  only src/desk may use server/tables, server/db_group.update_several, db.unchecked, sql.any_read_only_table
+  only src/desk may use server/tables, server/db_group.update_several, db.unchecked

@@ -65,18 +65,27 @@ spec fn Proposal.is_against(self, set: Current) -> Bool {
   @base_version == set.version and @before == set.candidate_set
 }
 
-// A stale proposal is one that can no longer be approved, because another was approved first.
+// A stale proposal is one that can no longer be approved, because another was approved first or
+// its author is disabled.
 pub type Status = open | approved | stale
 pub Status is Json
 
 // What's shown, approved and downloaded goes by this. Comparing versions means that a proposal
 // stays stale if the set changes and then changes back.
-pub fn status_of(approver_id: Text?, base_version: Int, current_version: Int) -> Status {
+pub fn status_of(
+  approver_id: Text?,
+  base_version: Int,
+  current_version: Int,
+  author_is_disabled: Bool,
+) -> Status {
   // Nobody is told that a change was applied when it wasn't, or that it wasn't when it was.
   claim (result is :approved) == (approver_id is not none)
 
+  // Nothing of a disabled engineer's is shown as open.
+  claim if author_is_disabled { result is not :open }
+
   if approver_id is not none { return :approved }
-  if base_version == current_version { :open } else { :stale }
+  if base_version == current_version and not author_is_disabled { :open } else { :stale }
 }
 
 // A preview or an impact says which revision it's of just when an approval has to give that.
@@ -92,7 +101,7 @@ fn already_approved_error() -> error.Error {
 
 pub fn stale_error() -> error.Error {
   error.conflict(
-    "The candidate set has changed since this proposal was drafted. Draft it again.",
+    "The candidate set has changed since this proposal was drafted, or its author has been disabled. Draft it again.",
     code: "stale",
   )
 }
@@ -139,19 +148,16 @@ pub fn listing(_: SignedIn<Text>) -> sql.Rows<Listing> { Listing.rows().read_onl
 
 pub fn proposals(_: SignedIn<Text>) -> sql.Rows<Proposal> { Proposal.rows().read_only() }
 
-pub data Account is Row { id: Text, disabled: Bool }
-
-// The library only lets a statement read accounts' names.
-pub fn accounts(_: SignedIn<Text>) -> sql.Rows<Account> {
-  db.unchecked(sql.any_read_only_table("st_member", "id, disabled", "true"))
+// Returns those of these proposals whose author is disabled. A checked statement can't read that.
+pub fn by_disabled_authors(edit tx: Tx, _: SignedIn<Text>, ids: [Int]) -> List<Int> {
+  tx.all<Int>(db.unchecked("""
+    select proposal.id from proposal join st_member author on author.id = proposal.author_id
+    where proposal.id = any({ids}) and author.disabled
+    """))
 }
 
 pub fn author_is_disabled(edit tx: Tx, engineer: SignedIn<Text>, id: Int) -> Bool {
-  tx.one<Bool>("""
-    select disabled from {accounts(engineer)} author
-    where author.id = (select author_id from {proposals(engineer)} where id = {id})
-    """)
-    == true
+  by_disabled_authors(edit tx, engineer, [id]).has(id)
 }
 
 // The highest role among the other accounts, disabled or not, or 0 if there are none. The library
@@ -249,7 +255,7 @@ fn Desk.correct(edit self, author_id: Str, title: Str, wanted: [Change]) {
       fails error.Error { status: 409, code: "already_approved", .. }
     } else if was.author_id != author_id {
       fails error.Error { status: 403, code: "not_author", .. }
-    } else if was.base_version != (old @current).version {
+    } else if was.base_version != (old @current).version or old @author_is_disabled {
       fails error.Error { status: 409, code: "stale", .. }
     } else {
       succeeds == changes.can_all_be_made(was.before.value, wanted)
@@ -269,7 +275,8 @@ fn Desk.correct(edit self, author_id: Str, title: Str, wanted: [Change]) {
   claim @current == old @current and @listing == old @listing
 
   edit proposal = @proposal else fail error.not_found()
-  status = status_of(proposal.approver_id, proposal.base_version, @current.version)
+  status =
+    status_of(proposal.approver_id, proposal.base_version, @current.version, @author_is_disabled)
   if status is :approved { fail already_approved_error() }
   if proposal.author_id != author_id {
     fail error.new(403, "Only its author can correct a proposal.", code: "not_author")
@@ -329,6 +336,7 @@ fn Desk.approve(edit self, approver_id: Str, terms: Terms, now: Moment) {
     == (old @proposal is some(waiting)
       and waiting.approver_id is none
       and waiting.author_id != approver_id
+      and not old @author_is_disabled
       and waiting.is_against(old @current)
       and terms.fit(waiting, old @listing)
       and terms.accept(waiting, old @listing)
@@ -350,7 +358,12 @@ fn Desk.approve(edit self, approver_id: Str, terms: Terms, now: Moment) {
   // A proposal's status says how a second engineer's approval ends. The database sees to it that
   // the set never changes without its version.
   claim if old @proposal is some(waiting) and waiting.author_id != approver_id {
-    match status_of(waiting.approver_id, waiting.base_version, (old @current).version) {
+    match status_of(
+      waiting.approver_id,
+      waiting.base_version,
+      (old @current).version,
+      old @author_is_disabled,
+    ) {
       :open => waiting.before != (old @current).candidate_set
         or if not terms.fit(waiting, old @listing) {
           fails error.Error { code: "services_changed", .. }
@@ -389,7 +402,8 @@ fn Desk.approve(edit self, approver_id: Str, terms: Terms, now: Moment) {
 
 fn Desk.check_approver(self, approver_id: Str) {
   proposal = @proposal else fail error.not_found()
-  status = status_of(proposal.approver_id, proposal.base_version, @current.version)
+  status =
+    status_of(proposal.approver_id, proposal.base_version, @current.version, @author_is_disabled)
   if status is :approved { fail already_approved_error() }
   if proposal.author_id == approver_id {
     fail error.new(403, "Another engineer has to approve your proposal.", code: "own_proposal")

@@ -28,17 +28,21 @@ data Comparison is Row {
   revision: Int,
   base_version: Int,
   current_version: Int,
+  author_is_disabled: Bool,
   approver_id: Text?,
   before: AsText<CandidateSet>,
   after: AsText<CandidateSet>,
 }
 
 fn load(engineer: SignedIn<Text>, id: Int) -> Comparison {
-  error.found(db.one<Comparison>("""
-    select base_version, (select version from {desk.current(engineer)}) as current_version,
-      revision, approver_id, before, after
-    from {desk.proposals(engineer)} where id = {id}
-    """))
+  db.snapshot(tx => {
+    author_is_disabled = desk.author_is_disabled(edit tx, engineer, id)
+    error.found(tx.one<Comparison>("""
+      select base_version, (select version from {desk.current(engineer)}) as current_version,
+        {author_is_disabled} as author_is_disabled, revision, approver_id, before, after
+      from {desk.proposals(engineer)} where id = {id}
+      """))
+  })
 }
 
 const max_page_size = 10_000
@@ -128,8 +132,8 @@ fn preview(engineer: SignedIn<Text>, request: Request, id: Int, wanted: Wanted) 
 }
 
 // Its moves never happened, and never can.
-spec fn Comparison.is_overtaken(self) -> Bool {
-  @approver_id is none and @base_version != @current_version
+spec fn Comparison.is_stale(self) -> Bool {
+  @approver_id is none and (@base_version != @current_version or @author_is_disabled)
 }
 
 data Within is http.Query { groups: Range = ipv4.all_groups }
@@ -167,14 +171,12 @@ fn download(
   // It's begun exactly if the proposal is approved or open. Any other is refused as stale.
   claim load.calls.size <= 1
   claim before http.Stream.send_with(_, _, _) {
-    any load(_, _) returned proposal { not proposal.is_overtaken() }
+    any load(_, _) returned proposal { not proposal.is_stale() }
   }
 
-  claim after load(_, _) returned proposal {
-    proposal.is_overtaken() or http.Stream.send_with called
-  }
+  claim after load(_, _) returned proposal { proposal.is_stale() or http.Stream.send_with called }
 
-  claim if any load(_, _) returned proposal { proposal.is_overtaken() } {
+  claim if any load(_, _) returned proposal { proposal.is_stale() } {
     fails error.Error { status: 409, code: "stale", .. }
   }
 
@@ -184,9 +186,10 @@ fn download(
 
   // It's only read here, so a download that's under way outlasts a correction or an approval.
   loaded = load(engineer, id)
-  if desk.status_of(loaded.approver_id, loaded.base_version, loaded.current_version) is :stale {
-    fail desk.stale_error()
-  }
+  status = desk.status_of(
+    loaded.approver_id, loaded.base_version, loaded.current_version, loaded.author_is_disabled,
+  )
+  if status is :stale { fail desk.stale_error() }
 
   name = move_sheet.file_name(id, loaded.revision, within.groups)
   out.send_with(sheets.download(name, csv.Writer.for_programs(',')), to => {

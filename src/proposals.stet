@@ -15,7 +15,7 @@ import ./selection { CandidateSet }
 
 pub fn add_routes(edit router: http.Router<Text>) {
   router.read("GET /candidates", show_candidates)
-  router.read("GET /proposals", list)
+  router.query("GET /proposals", list)
   router.query("GET /proposals/:id", show)
 
   // An approval may name every service, with each character escaped, and looks at all of their
@@ -102,7 +102,7 @@ data ShownSummary is Json {
   approved_at: Moment?,
 }
 
-fn ShownSummary.of(summary: Summary) -> ShownSummary {
+fn ShownSummary.of(summary: Summary, author_is_disabled: Bool) -> ShownSummary {
   ShownSummary {
     id: summary.id,
     revision: summary.revision,
@@ -110,7 +110,9 @@ fn ShownSummary.of(summary: Summary) -> ShownSummary {
     author: summary.author,
     drafted_at: summary.drafted_at,
     base_version: summary.base_version,
-    status: desk.status_of(summary.approver_id, summary.base_version, summary.current_version),
+    status: desk.status_of(
+      summary.approver_id, summary.base_version, summary.current_version, author_is_disabled,
+    ),
     approver: summary.approver,
     approved_at: summary.approved_at,
   }
@@ -127,9 +129,11 @@ fn summaries(engineer: SignedIn<Text>) -> sql.Rows<Summary> {
     """
 }
 
-fn list(engineer: SignedIn<Text>, paging: owned.Wanted<100>) -> Page<ShownSummary> {
-  page = db.page<Summary>(summaries(engineer), "id desc", paging.page())
-  Page { items: page.items.map(ShownSummary.of), next: page.next }
+fn list(engineer: SignedIn<Text>, edit tx: Tx, paging: owned.Wanted<100>) -> Page<ShownSummary> {
+  page = tx.page<Summary>(summaries(engineer), "id desc", paging.page())
+  by_disabled = desk.by_disabled_authors(edit tx, engineer, page.items.map(summary => summary.id))
+  items = page.items.map(summary => ShownSummary.of(summary, by_disabled.has(summary.id)))
+  Page { items, next: page.next }
 }
 
 data Contents is Row {
@@ -148,5 +152,6 @@ fn show(engineer: SignedIn<Text>, edit tx: Tx, id: Int) -> Detail {
       case when approver_id is not null then accepted_outage end as accepted_outage
     from {desk.proposals(engineer)} where id = {id}
     """))
-  Detail { summary: format.Flat(ShownSummary.of(summary)), contents: format.Flat(contents) }
+  shown = ShownSummary.of(summary, desk.author_is_disabled(edit tx, engineer, id))
+  Detail { summary: format.Flat(shown), contents: format.Flat(contents) }
 }

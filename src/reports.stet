@@ -24,14 +24,20 @@ pub fn add_routes(edit router: http.Router<Text>) {
   })
 }
 
-// A proposal, with the set's version and the list of services as they were at the same moment.
-data Loaded { proposal: Proposal, current_version: Int, current_listing: Listing }
+// All of these are read at the same moment.
+data Loaded {
+  proposal: Proposal,
+  author_is_disabled: Bool,
+  current_version: Int,
+  current_listing: Listing,
+}
 
 fn load(engineer: SignedIn<Text>, id: Int) -> Loaded {
   db.snapshot(tx => Loaded {
     proposal: error.found(
       tx.one<Proposal>("select * from {desk.proposals(engineer)} where id = {id}")
     ),
+    author_is_disabled: desk.author_is_disabled(edit tx, engineer, id),
     current_version: row.required(tx.one<Int>("select version from {desk.current(engineer)}")),
     current_listing: row.required(tx.one<Listing>("select * from {desk.listing(engineer)}")),
   })
@@ -123,7 +129,8 @@ fn download(engineer: SignedIn<Text>, edit out: http.Stream, request: Request, i
   claim before http.Stream.send_with(_, _, _) {
     any load(_, _) returned loaded {
       loaded.proposal.approver_id is not none
-        or loaded.proposal.base_version == loaded.current_version
+        or (loaded.proposal.base_version == loaded.current_version
+          and not loaded.author_is_disabled)
     }
   }
 
@@ -144,9 +151,10 @@ fn download(engineer: SignedIn<Text>, edit out: http.Stream, request: Request, i
   // Everything is read here, so a download that's under way outlasts any later write.
   loaded = load(engineer, id)
   proposal = loaded.proposal
-  if desk.status_of(proposal.approver_id, proposal.base_version, loaded.current_version) is :stale {
-    fail desk.stale_error()
-  }
+  status = desk.status_of(
+    proposal.approver_id, proposal.base_version, loaded.current_version, loaded.author_is_disabled,
+  )
+  if status is :stale { fail desk.stale_error() }
 
   survey = request.compute(() => loaded.survey())
   prove any Loaded.survey(_) returned found { found == survey and loaded.has_survey(found) }
