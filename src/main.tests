@@ -1614,6 +1614,34 @@ test "a proposal goes stale when its author is disabled, even for their new acco
   })
 }
 
+test "an approval that's under way isn't saved once its proposal has been shown as stale" {
+  with_server(() => {
+    (ann, bo) = two_engineers()
+    admin = signed_in("admin")
+    proposal = draft(ann, [add("10.0.0.1", 10)])
+    head_start = each(-20ms, 0ms, 20ms)
+    (reply, status) = simulate(
+      only: [],
+      () => tasks.all(
+        () => {
+          wait(max(-head_start, 0ms))
+          approve(bo, proposal)
+        },
+        () => {
+          wait(max(head_start, 0ms))
+          expect disable(admin, "ann").status() == 204
+          admin.get(proposal).text_at("status")
+        },
+      ),
+    )
+
+    is_approved = reply.status() == 200
+    expect is_approved or is_refused(reply, 409, "stale")
+    expect status == if is_approved { "approved" } else { "stale" }
+    expect bo.get("/candidates").int_at("version") == if is_approved { 1 } else { 0 }
+  })
+}
+
 // ## Against a plain model
 
 type Engineer = ann | bo
