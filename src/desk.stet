@@ -322,7 +322,20 @@ spec fn Terms.accept(self, proposal: Proposal, listing: Listing) -> Bool {
 // Applies the proposal, and returns the new current set.
 pub fn approve(edit tx: Tx, approver: SignedIn<Text>, id: Int, terms: Terms) -> Current {
   now = Clock.now()
-  update(edit tx, approver, id, terms, (desk, who, given) => desk.approve(who, given, now)).current
+  saved = update(edit tx, approver, id, terms, (desk, who, given) => desk.approve(who, given, now))
+  lock_author(edit tx, id)
+  saved.current
+}
+
+// Being serializable doesn't stop a write from being saved just after its proposal's author has
+// been disabled. With this lock, either that waits for the commit or the write is run again. Take
+// it only for a write that has succeeded, so that refused ones can't keep an admin waiting.
+fn lock_author(edit tx: Tx, id: Int) {
+  _ = tx.one<Text>(
+    db.unchecked(
+      "select id from st_member where id = (select author_id from proposal where id = {id}) for share"
+    )
+  )
 }
 
 // Fails if the approval would be refused whatever its terms, and changes nothing.
