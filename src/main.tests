@@ -949,6 +949,22 @@ test "a stale proposal's impact uses its own sets and the current list" {
   })
 }
 
+test "an impact counts the groups that lose their RP and aren't listed, which stop no approval" {
+  with_server(() => {
+    (ann, bo) = two_engineers()
+    expect approve(bo, draft(ann, [add("10.0.0.1", 10)])).status() == 200
+    expect put_services(ann, 0, [service("tv", ["232.1.1.1"])]).status() == 200
+    cut = draft(ann, [`{"action":"update","address":"10.0.0.1","ranges":["232.0.0.0/8"]}`])
+    impact = bo.get("{cut}/impact")
+    expect impact.int_at("moved") == 0 and impact.int_at("unlisted_lost") == 251_658_240
+    expect_impact_file(bo, 2, [])
+
+    expect approve(bo, cut).status() == 200
+    expect put_services(ann, 1, [service("paging", ["225.0.0.1"])]).status() == 200
+    expect bo.get("{cut}/impact").body == impact.body
+  })
+}
+
 test "an impact's file quotes names, and has just its header if nothing in use moves" {
   with_server(() => {
     admin = signed_in("admin")
