@@ -1707,6 +1707,7 @@ fn expect_impact_shown(client: TestClient, id: Int, proposal: ModelProposal) {
     expect impact.int_at("services_version") == list.version
     expect impact.text_at("changed_by") == list.author
     lost = min(proposal.services_lost(), 1)
+    expect impact.int_at("unlisted_lost") == lost * ((1 << 28) - 1)
     expect impact.json_at("services")
       == "[{moved.map(name => affected(name, "NOC", 1, 1, lost)).join(",")}]"
   }
