@@ -16,7 +16,7 @@
 10. A proposal is shown as `open` exactly when a second engineer can approve it, if they give its revision and the list's version, and accept any outage that it causes.
 11. A newly added admin can disable every earlier admin, and no earlier admin can disable them.
 12. A whole file named `proposal-ID-moves.csv` lists every move of that proposal's revision 1, and `proposal-ID-revision-N-moves.csv` every move of its revision N. The proposal was open or approved when the download began.
-13. An impact report and its file count and list exactly the preview's moves among the groups in use, which are those in any service's ranges.
+13. An impact report and its file count and list exactly the preview's moves among the groups in use, which are those in any service's ranges. The report's `unlisted_lost` counts exactly the other groups that have an RP in `before` and none in `after`.
 14. No approval takes the last RP from a group in use unless the approver named each of its services, even if the list of services changes at that moment.
 15. An approved proposal never changes, and nor does its impact.
 16. Only its author can correct a proposal.
@@ -53,6 +53,7 @@
 - A list that breaks a rule gets 400 whatever its `version`. The field is the later of two equal names, or `services` if there are too many groups. A list is shown in the order given, with a bare address as its /32.
 - An open or stale proposal's impact uses the current list, and an approved one's uses the list as it was at the approval. If that list is empty, the report and its file get 409 `no_services`.
 - The rules for downloading a stale proposal, or as a disabled engineer, apply to `impact.csv` too, and `stale` comes before `no_services`. A service's neighboring groups that make the same move always share a row there.
+- `unlisted_lost` is in every impact report, even when it's 0, and goes by the same list as the rest. It never blocks an approval, and adds no rows to `impact.csv`.
 - An impact report and its file answer within 10 seconds at the limits.
 - An approval is refused first for `already_approved`, `own_proposal` or `stale`, then with 400 for a body that can't be read or has an unknown field, then for `services_changed`, then for `outage`, and last for `proposal_changed`. An `outage` names the first service by name that isn't accepted.
 - An approval's body may have 2 MiB, so that it can name every service however the names are escaped.

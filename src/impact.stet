@@ -1,6 +1,7 @@
 // Works out what a change of the candidates does to the groups that services use.
 //
-// A list of services has few enough groups to look at each one, so nothing here is paged.
+// A list of services has few enough groups to look at each one, so nothing here is paged. The
+// groups outside it are only counted.
 import json { Json }
 import ./ipv4 { Address, Group, Range }
 import ./moves { Move }
@@ -218,6 +219,38 @@ fn totals_of(outcomes: [Outcome]) -> List<Total> {
 // Addresses are sorted as numbers, with none first.
 fn place_of(rp: Address?) -> Int {
   if rp is some(address) { address.bits } else { -1 }
+}
+
+// ## Groups that aren't listed
+
+spec fn is_unlisted_loss(
+  group: Group,
+  before: CandidateSet,
+  after: CandidateSet,
+  listed: [Service],
+) -> Bool {
+  before.select(group) is not none
+    and after.select(group) is none
+    and every service in listed { not runs.is_in(group, service.ranges) }
+}
+
+pub spec fn unlisted_losses(before: CandidateSet, after: CandidateSet, listed: [Service]) -> Int {
+  runs.every_group().count(group => is_unlisted_loss(group, before, after, listed))
+}
+
+// There are too many of these to look at each. They're what the old set's ranges add to those of
+// the new set and the services.
+pub fn count_unlisted_lost(before: CandidateSet, after: CandidateSet, listed: [Service]) -> Int {
+  claim result == unlisted_losses(before, after, listed)
+
+  spared = ranges_of(after) + listed.flat_map(service => service.ranges)
+  runs.count_groups(spared + ranges_of(before)) - runs.count_groups(spared)
+}
+
+fn ranges_of(set: CandidateSet) -> List<Range> {
+  claim every group: Group { runs.is_in(group, result) == (set.select(group) is not none) }
+
+  set.candidates.flat_map(candidate => candidate.ranges)
 }
 
 // ## Outages

@@ -95,6 +95,19 @@ test "a report counts the preview's moves among the groups in use" (
     == affected.filter(user => user.lost > 0).map(user => user.name)
 }
 
+test "each of the preview's losses is in the report's totals, or else counted as unlisted" (
+  old_set: DrawnSet,
+  new_set: DrawnSet,
+  drawn: DrawnRange,
+) {
+  (before, after) = (old_set.build(), new_set.build())
+  listed = ["a", "b"].map(name => service(name, ["{drawn.build()}"]))
+  totals = survey(before, after, listed).report().totals
+  in_use = totals.filter(total => total.new_rp is none).sum(total => total.groups)
+  expect in_use + count_unlisted_lost(before, after, listed)
+    == previewed(before, after).count(move => move.new_rp is none)
+}
+
 test "a file lists the preview's moves for each service, with neighbors joined" (
   old_set: DrawnSet,
   new_set: DrawnSet,

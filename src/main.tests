@@ -891,7 +891,8 @@ test "an impact counts the groups in use that move, and each service's" {
     rows = stored_rows()
     expect bo.get("{proposal}/impact").body
       == [
-        `{"base_version":1,"services_version":1,"changed_by":"ann","groups":18,"moved":8,`,
+        `{"base_version":1,"services_version":1,"changed_by":"ann","unlisted_lost":0,`,
+        `"groups":18,"moved":8,`,
         `"totals":[{"old_rp":"10.0.0.2","new_rp":"10.0.0.1","groups":8}],"services":[`,
         `{"name":"feeds","owner":"Trading, London","groups":16,"moved":8,"lost":0},`,
         `{"name":"tv","owner":"Video","groups":9,"moved":4,"lost":0}]}`,

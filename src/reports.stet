@@ -74,11 +74,24 @@ fn Loaded.survey(self) -> Survey {
   impact.survey(@proposal.before.value, @proposal.after.value, listed)
 }
 
+spec fn Loaded.unlisted_losses(self) -> Int {
+  listed = @listing().services.value.value
+  impact.unlisted_losses(@proposal.before.value, @proposal.after.value, listed)
+}
+
+fn Loaded.count_unlisted_lost(self) -> Int {
+  claim result == @unlisted_losses()
+
+  listed = @listing().services.value.value
+  impact.count_unlisted_lost(@proposal.before.value, @proposal.after.value, listed)
+}
+
 data Impact is Json {
   base_version: Int,
   revision: Int?,
   services_version: Int,
   changed_by: Text?,
+  unlisted_lost: Int,
   report: format.Flat<Report>,
 }
 
@@ -90,6 +103,7 @@ fn show(engineer: SignedIn<Text>, request: Request, id: Int) -> Impact {
         and result.base_version == loaded.proposal.base_version
         and (result.revision else 1) == loaded.proposal.revision
         and result.services_version == loaded.listing().services_version
+        and result.unlisted_lost == loaded.unlisted_losses()
         and any surveyed: Survey {
           loaded.has_survey(surveyed) and result.report.value.counts(surveyed)
         }
@@ -102,12 +116,18 @@ fn show(engineer: SignedIn<Text>, request: Request, id: Int) -> Impact {
     loaded.has_survey(surveyed) and report.counts(surveyed)
   }
 
+  unlisted_lost = request.compute(() => loaded.count_unlisted_lost())
+  prove any Loaded.count_unlisted_lost(_) returned counted {
+    counted == unlisted_lost and counted == loaded.unlisted_losses()
+  }
+
   listing = loaded.listing()
   Impact {
     base_version: loaded.proposal.base_version,
     revision: desk.revision_to_give(loaded.proposal.revision),
     services_version: listing.services_version,
     changed_by: name_of(listing.services_author_id),
+    unlisted_lost,
     report: format.Flat(report),
   }
 }

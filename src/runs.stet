@@ -47,8 +47,10 @@ spec fn size_of(runs: [Run]) -> Int { runs.sum(run => run.last - run.first + 1) 
 // This doesn't list the groups, so it's quick however many there are.
 pub fn count_groups(ranges: [Range]) -> Int {
   claim result == groups_in(ranges).size
+  claim result == every_group().count(group => is_in(group, ranges))
 
   runs = merged(ranges)
+  proof counts_runs(runs)
   var count = 0
   for done, run in runs {
     invariant count == size_of(runs[..done])
@@ -88,4 +90,37 @@ pub fn groups_in(ranges: [Range]) -> List<Group> {
   }
 
   groups
+}
+
+// ## Counting over every group
+
+spec fn groups_below(end: Int) -> [Group] {
+  claim if end <= ipv4.all_groups.last + 1 {
+    is_ascending(result) and every group: Group { result.has(group) == (group < end) }
+  }
+
+  last = Group.of(end - 1) else return []
+  groups_below(end - 1) + [last]
+}
+
+pub spec fn every_group() -> [Group] {
+  claim is_ascending(result) and every group: Group { result.has(group) }
+
+  groups_below(ipv4.all_groups.last + 1)
+}
+
+proof fn counts_one_run(run: Run, end: Int) {
+  require run.first <= run.last, end <= ipv4.all_groups.last + 1
+  claim groups_below(end).count(group => run.first <= group <= run.last)
+    == max(min(end, run.last + 1) - run.first, 0)
+}
+
+proof fn counts_runs(runs: [Run]) {
+  require are_in_order(runs)
+  claim every_group().count(group => is_in_run(group, runs)) == size_of(runs)
+
+  if runs.last() is some(last) {
+    counts_runs(runs[..runs.size - 1])
+    counts_one_run(last, ipv4.all_groups.last + 1)
+  }
 }

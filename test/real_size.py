@@ -236,6 +236,7 @@ def largest_impacts(ann, bo):
         {"name": name, "owner": "o", "ranges": [f"{start + 256 * n}/24"]}
         for n, name in enumerate(names)
     ])
+    assert json.loads(read_in_time(bo, outage + "/impact"))["unlisted_lost"] == (1 << 18) - 256_000
     read_in_time(bo, outage + "/approve", {"services_version": version, "accept_outage": names})
     assert call(bo, outage)["accepted_outage"] == names
 
@@ -268,6 +269,11 @@ def largest_correction(ann, bo):
     assert check_download(bo, proposal, "239.0.0.0/24") > 0
     for part in ["preview?limit=10000", "impact"]:
         assert json.loads(read_in_time(bo, f"{proposal}/{part}"))["revision"] == 2
+
+    # Each of these ranges is one group, and none is listed.
+    had, has = ({group for each in shown[side]["candidates"] for group in each["ranges"]}
+                for side in ["before", "after"])
+    assert call(bo, proposal + "/impact")["unlisted_lost"] == len(had - has) > 0
     read_in_time(bo, proposal + "/approve", {"revision": 2})
     assert call(bo, "/candidates")["candidate_set"] == shown["after"]
 
