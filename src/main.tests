@@ -791,6 +791,25 @@ test "a list that breaks a rule is refused whole, with the field" {
   })
 }
 
+test "a new list is refused if a name or an owner has a formula after a semicolon" {
+  with_server(() => {
+    admin = signed_in("admin")
+    tv = service("tv;", ["232.0.0.1"], owner: "ann@video; bo@voice")
+    for label in ["a;=1+1;", "a; +1", `a;"-1`, "x;y;@z", `;; "" =`] {
+      for (name, owner, field) in [(label, "NOC", "name"), ("a", label, "owner")] {
+        for version in [0, 7] {
+          refusal = put_services(admin, version, [tv, service(name, ["232.0.0.1"], owner)])
+          expect refusal.status() == 400 and refusal.text_at("field") == "services[1].{field}"
+        }
+      }
+    }
+
+    harmless = [`"=1`, "a=b;c", "a;\u{a0}=1", "a;'=1", `a; "`, "a,=1"]
+    listed = harmless.map(label => service(label, ["232.0.0.1"], label))
+    expect put_services(admin, 0, listed + [tv]).status() == 200
+  })
+}
+
 test "a list is accepted up to its limits, and no further" {
   with_server(() => {
     admin = signed_in("admin")
