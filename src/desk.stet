@@ -576,6 +576,13 @@ fn keep_rules(
       and desk.listing.services_author_id == who
   }
 
+  // No new list can put a formula in a spreadsheet that splits its cells on semicolons.
+  claim if succeeds and desk.listing != (old desk).listing {
+    every service in desk.listing.services.value.value {
+      not services.hides_formula(service.name) and not services.hides_formula(service.owner)
+    }
+  }
+
   change(edit desk, who, terms)
 }
 

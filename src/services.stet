@@ -19,6 +19,16 @@ pub type Label = Text
 
 pub data Service is Json { name: Label, owner: Label, ranges: Ranges }
 
+// A semicolon is followed by a formula's sign, with only spaces and double quotes between them.
+pub spec fn hides_formula(label: [u8]) -> Bool {
+  any semicolon in 0..label.size {
+    label[semicolon] == ';' and any sign in semicolon + 1..label.size {
+      label[sign] is '=' | '+' | '-' | '@'
+        and every between in semicolon + 1..sign { label[between] is ' ' | '"' }
+    }
+  }
+}
+
 // Fails with 400 if a name is repeated, or there are too many groups.
 pub fn check(services: [Service]) {
   for at, service in services {

@@ -1,4 +1,6 @@
-import ./samples { service }
+import ./impact
+import ./move_sheet
+import ./samples { candidate, service, set_of }
 
 test "a label has 1 to 100 characters, and can't be taken for a formula" {
   for good in ["a", "Trading, \"London\"", "a=b+c-d@e ", "é".repeat(100), "📺".repeat(100)] {
@@ -31,4 +33,21 @@ test "a group counts once for each service that has it" {
   expect bad_field([service("a", ["239.0.0.0/14", "239.4.0.0"])]) == "services"
   expect bad_field([service("a", ["239.0.0.0/15"]), service("b", ["239.0.0.0/15"])]) is none
   expect bad_field([service("a", ["224.0.0.0/4"])]) == "services"
+}
+
+const pieces = [";", ";", ";", " ", "\"", "=", "+", "-", "@", ",", "é"]
+type Piece = Int where 0 <= it < pieces.size
+type Pieces = List<Piece> where it.size <= 6
+
+fn label_of(drawn: Pieces) -> Text { "a{drawn.map(piece => pieces[piece]).join("")}" }
+
+test "a list is refused just if its file, split on semicolons, would have a formula" (
+  name: Pieces,
+  owner: Pieces,
+) {
+  listed = [service(label_of(name), ["239.0.0.1"], label_of(owner))]
+  surveyed = impact.survey(set_of([]), set_of([candidate("10.0.0.1", 1)]), listed)
+  row = move_sheet.impact_rows(surveyed.lines()).replace("\"", "")
+  has_formula = row.split(';').any(cell => cell.trim().get(0) is some('=' | '+' | '-' | '@'))
+  expect (bad_field(listed) is not none) == has_formula
 }
