@@ -50,6 +50,7 @@
 - Any engineer replaces the whole list of services, with no second engineer. That makes a new version even if nothing differs, and no proposal goes stale.
 - A list has up to 1,000 services in 512 KiB, each with 1 to 100 ranges, which may overlap. Their counts of groups add up to 262,144 at most, where a group counts once for each service that has it.
 - A service's name and owner have 1 to 100 characters, none a control character, and don't begin with a space (U+0020), `=`, `+`, `-` or `@`. Names are unique, and are compared and sorted by code point, so `TV` isn't `tv`, and comes before `feeds`.
+- In a new list, no name or owner has a semicolon followed by `=`, `+`, `-` or `@`, with nothing or only spaces (U+0020) and double quotes between them. A stored list that has one still works, but can't be put again as it is.
 - A list that breaks a rule gets 400 whatever its `version`. The field is the later of two equal names, or `services` if there are too many groups. A list is shown in the order given, with a bare address as its /32.
 - An open or stale proposal's impact uses the current list, and an approved one's uses the list as it was at the approval. If that list is empty, the report and its file get 409 `no_services`.
 - The rules for downloading a stale proposal, or as a disabled engineer, apply to `impact.csv` too, and `stale` comes before `no_services`. A service's neighboring groups that make the same move always share a row there.

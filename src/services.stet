@@ -29,9 +29,35 @@ pub spec fn hides_formula(label: [u8]) -> Bool {
   }
 }
 
-// Fails with 400 if a name is repeated, or there are too many groups.
+const padding = ascii_set(" \"")
+
+fn has_formula_after_semicolon(label: [u8]) -> Bool {
+  claim result == hides_formula(label)
+
+  any at in 0..label.size {
+    label[at] == ';' and label.get(label.skip(at + 1, padding)) is some('=' | '+' | '-' | '@')
+  }
+}
+
+fn formula_error() -> error.Error {
+  error.bad_request(
+    "must not have =, +, - or @ after a semicolon, even with spaces or double quotes between them"
+  )
+}
+
+// Fails with 400 if a label hides a formula, a name is repeated, or there are too many groups. The
+// first isn't one of Label's rules, because lists that were stored without it still have to be
+// read.
 pub fn check(services: [Service]) {
   for at, service in services {
+    if has_formula_after_semicolon(service.name) {
+      fail error.with_field(formula_error(), "services[{at}].name")
+    }
+
+    if has_formula_after_semicolon(service.owner) {
+      fail error.with_field(formula_error(), "services[{at}].owner")
+    }
+
     if services[..at].any(earlier => earlier.name == service.name) {
       fail error.with_field(
         error.bad_request("is the name of an earlier service"),
