@@ -1678,6 +1678,154 @@ test "an approval that's under way isn't saved once its proposal has been shown 
   })
 }
 
+// ## A review from end to end
+// Each of these goes on from the one before, and the first from `with_faulty_draft`.
+
+fn review_under_later_lists(ann: TestClient, bo: TestClient) {
+  expect_tv_impact(bo, moved: 9, lost: 1)
+  expect bo.get("/proposals/2/impact").int_at("unlisted_lost") == 251_658_239
+  expect_named(bo.get("/proposals/2/moves.csv"), "proposal-2-moves.csv")
+  expect_named(bo.get("/proposals/2/impact.csv"), "proposal-2-impact.csv")
+  expect is_outage(approve(bo, "/proposals/2"), "tv")
+
+  expect put_services(ann, 1, []).status() == 200
+  for query in ["", "?services_version=2"] {
+    expect is_refused(bo.post("/proposals/2/approve{query}", ""), 409, "services_changed")
+  }
+
+  tv = service("tv", ["232.1.0.0/16", "239.1.0.8/29"], owner: "Video")
+  radio = service("radio", ["232.1.1.0/24"], owner: "Audio")
+  expect put_services(ann, 2, [tv, radio]).status() == 200
+  expect bo.get("/proposals/2/impact").int_at("unlisted_lost") == 251_592_704
+  unversioned = accepting(["radio", "tv"])
+  expect is_refused(approve(bo, "/proposals/2", unversioned), 409, "services_changed")
+  expect is_outage(approve(bo, "/proposals/2", `{"services_version":3}`), "radio")
+  expect bo.get("/proposals/2").text_at("status") == "open"
+}
+
+fn review_correction(ann: TestClient, bo: TestClient) {
+  expect correct(ann, "/proposals/2", [set_priority("10.0.0.1", 30)]).status() == 200
+  expect bo.get("/proposals/2/impact").int_at("unlisted_lost") == 0
+  expect_corrected_files(bo)
+
+  kill()
+  start([])
+  expect is_refused(approve(bo, "/proposals/2", of_revision(2)), 409, "services_changed")
+  expect approve(bo, "/proposals/2", `{"revision":2,"services_version":3}`).status() == 200
+  expect_corrected_files(bo)
+}
+
+fn expect_corrected_files(engineer: TestClient) {
+  row = "239.0.0.0,239.255.255.255,10.0.0.1,10.0.0.2\r\n"
+  expect_file(engineer.get("/proposals/2/moves.csv"), "proposal-2-revision-2-moves.csv", row)
+  expect_named(engineer.get("/proposals/2/impact.csv"), "proposal-2-revision-2-impact.csv")
+  narrowed = engineer.get("/proposals/2/moves.csv?groups=239.1.0.0/16")
+  expect_named(narrowed, "proposal-2-revision-2-moves-only-239.1.0.0_16.csv")
+}
+
+fn review_disabled_author(ann: TestClient, bo: TestClient) {
+  cy = add_engineer(ann, "cy")
+  expect approve(bo, draft(cy, [`{"action":"set_hash_mask","length":28}`])).status() == 200
+  expect draft(cy, [`{"action":"remove","address":"10.0.0.2"}`]) == "/proposals/4"
+  _ = draft(ann, [`{"action":"update","address":"10.0.0.1","ranges":["232.0.0.0/8"]}`])
+  expect disable(ann, "cy").status() == 204
+
+  for age, status in ["open", "stale", "approved"] {
+    expect bo.get("/proposals").text_at("items.{age}.status") == status
+    expect bo.get("/proposals/{5 - age}").text_at("status") == status
+  }
+
+  expect is_refused(approve(bo, "/proposals/4"), 409, "stale")
+  for part in ["preview", "impact"] { expect bo.get("/proposals/4/{part}").status() == 200 }
+  for file in ["moves.csv", "impact.csv"] {
+    expect_no_stale_file(bo.get("/proposals/4/{file}"))
+    expect bo.get("/proposals/3/{file}").status() == 200
+  }
+
+  expect bo.get("/candidates").int_at("version") == 3
+}
+
+fn review_unlisted_loss(ann: TestClient, bo: TestClient) {
+  impact = bo.get("/proposals/5/impact")
+  expect impact.int_at("groups") == 65_544 and impact.int_at("moved") == 0
+  expect impact.int_at("unlisted_lost") == 234_881_024
+  expect approve(bo, "/proposals/5").status() == 200
+  expect bo.get("/proposals/5").json_at("accepted_outage") == "[]"
+  expect put_services(ann, 3, [service("paging", ["225.0.0.1"], owner: "Voice")]).status() == 200
+  expect bo.get("/proposals/5/impact").body == impact.body
+}
+
+fn review_formulas(ann: TestClient) {
+  cases = [
+    ("tv", "a;=1+1;", "owner"),
+    ("tv", "a; +1", "owner"),
+    ("tv", `a;"-1`, "owner"),
+    ("x;y;@z", "Video", "name"),
+  ]
+  for (name, owner, field) in cases {
+    refusal = put_services(ann, 4, [service(name, ["232.1.1.1"], owner)])
+    expect refusal.status() == 400 and refusal.text_at("field") == "services[0].{field}"
+  }
+
+  expect ann.get("/services").int_at("version") == 4
+  harmless = service("tv;", ["232.1.1.1"], owner: "ann@video; bo@voice")
+  expect put_services(ann, 4, [harmless]).status() == 200
+}
+
+test "an approver isn't misled by later lists, a correction or a disabled author" {
+  with_faulty_draft((ann, bo) => {
+    review_under_later_lists(ann, bo)
+    review_correction(ann, bo)
+    review_disabled_author(ann, bo)
+    review_unlisted_loss(ann, bo)
+    review_formulas(ann)
+  })
+}
+
+// These are as the last build that didn't record a draft's list left them. Proposal 1 is approved.
+// After list 1, Ann and Cy each proposed priority 30 for 10.0.0.1, and then Cy was disabled.
+const rows_from_before_draft_versions: Sql = """
+  insert into st_member (id, name, login_name, stamp, disabled)
+  values ('a', 'ann', 'ann', '', false), ('b', 'bo', 'bo', '', false), ('c', 'cy', 'cy', '', true);
+  insert into proposal (title, author_id, changes, base_version, before, after, approver_id, approved_at)
+  select 'CHG-1', 'a',
+    '[\{"action":"add","address":"10.0.0.1","priority":10,"ranges":["224.0.0.0/4"]},
+      \{"action":"add","address":"10.0.0.2","priority":20,"ranges":["239.0.0.0/8"]}]', 0, candidate_set,
+    '\{"hash_mask_length":30,"candidates":[\{"address":"10.0.0.1","priority":10,"ranges":["224.0.0.0/4"]},
+      \{"address":"10.0.0.2","priority":20,"ranges":["239.0.0.0/8"]}]}', 'b', now()
+  from current_set;
+  update current_set set version = 1, candidate_set = (select after from proposal);
+  update current_services set services_version = 1, services_author_id = 'a',
+    services = '[\{"name":"tv","owner":"a;=1+1;","ranges":["239.1.1.1/32"]}]';
+  insert into proposal (title, author_id, changes, base_version, before, after)
+  select 'CHG-2', author, '[\{"action":"update","address":"10.0.0.1","priority":30}]', 1, after,
+    jsonb_set(after, '\{candidates,0,priority}', '30')
+  from proposal, unnest(array['a', 'c']) author order by author
+  """
+
+test "stored proposals count as drafted at list 0, and a stored list may have a formula" {
+  test_db.run(
+    main,
+    database.Migrations.steps[..15],
+    settings: ["ADMIN_NAME=admin", "ADMIN_PASSWORD=secret of admin"],
+    inserts: [rows_from_before_draft_versions],
+    () => {
+      admin = signed_in("admin")
+      tv = service("tv", ["239.1.1.1/32"], owner: "a;=1+1;")
+      row = "tv,a;=1+1;,239.1.1.1,239.1.1.1,10.0.0.1,10.0.0.2"
+      expect admin.get("/services").json_at("services") == "[{tv}]"
+      expect_impact_file(admin, 2, [row])
+      expect admin.get("/proposals/3").text_at("status") == "stale"
+
+      expect is_refused(approve(admin, "/proposals/2"), 409, "services_changed")
+      expect approve(admin, "/proposals/2", `{"services_version":1}`).status() == 200
+      expect put_services(admin, 1, [tv]).text_at("field") == "services[0].owner"
+      expect put_services(admin, 1, []).status() == 200
+      expect_impact_file(admin, 2, [row])
+    },
+  )
+}
+
 // ## Against a plain model
 
 type Engineer = ann | bo
