@@ -121,5 +121,27 @@ pub Migrations is db.Schema {
       "add_services_version_at_draft",
       "alter table proposal add column services_version_at_draft bigint not null default 0",
     ),
+
+    // A copy from before these rules would approve under a later list, or for a disabled author.
+    db.step(
+      "add_reviewed_services_version",
+      "alter table proposal add column reviewed_services_version bigint",
+    ),
+    db_rules.on_update(
+      "approval_is_of_reviewed_list",
+      "proposal",
+      """
+        old.approver_id is not null or new.approver_id is null
+        or new.services_version = coalesce(new.reviewed_services_version, new.services_version_at_draft)
+        """,
+    ),
+    db_rules.on_update(
+      "approval_has_enabled_author",
+      "proposal",
+      """
+        old.approver_id is not null or new.approver_id is null
+        or not (select disabled from st_member where id = new.author_id)
+        """,
+    ),
   ]
 }

@@ -54,9 +54,10 @@ pub data Proposal is Row {
   approver_id: Text? = none,
   approved_at: Moment? = none,
 
-  // These are empty until the approval. They're any revision that the approver gave, the list as it
-  // was then, and the names of its services that lost an RP.
+  // These are empty until the approval. They're any revision and version that the approver gave,
+  // the list as it was then, and the names of its services that lost an RP.
   reviewed_revision: Int? = none,
+  reviewed_services_version: Int? = none,
   listing: Listing = Listing {},
   accepted_outage: AsText<List<Text>> = AsText([]),
 }
@@ -408,6 +409,7 @@ fn Desk.approve(edit self, approver_id: Str, terms: Terms, now: Moment) {
   proposal.approver_id = approver_id
   proposal.approved_at = now
   proposal.reviewed_revision = terms.revision
+  proposal.reviewed_services_version = terms.services_version
   proposal.listing = @listing
   proposal.accepted_outage = AsText(outage)
   @current = Current { version: @current.version + 1, candidate_set: proposal.after }
@@ -503,6 +505,7 @@ fn keep_rules(
             approver_id: now.approver_id,
             approved_at: now.approved_at,
             reviewed_revision: terms.revision,
+            reviewed_services_version: terms.services_version,
             listing: (old desk).listing,
             accepted_outage: now.accepted_outage,
           }

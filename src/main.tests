@@ -1678,6 +1678,25 @@ test "an approval that's under way isn't saved once its proposal has been shown 
   })
 }
 
+test "the database itself refuses an older copy's approval, under a later list or for a disabled author" {
+  with_server(() => {
+    (ann, bo) = two_engineers()
+    _ = draft(ann, [add("10.0.0.1", 10)])
+    expect put_services(ann, 0, []).status() == 200
+    _ = draft(bo, [add("10.0.0.1", 10)])
+    expect disable(signed_in("admin"), "bo").status() == 204
+    with db.Pool = db.new_pool(), db.Db = test_db.of_scene() {
+      for (id, rule) in [(1, "approval_is_of_reviewed_list"), (2, "approval_has_enabled_author")] {
+        expect is_refused_by_rule(rule, () => db.execute("""
+          update proposal set services_version = 1, approved_at = now(),
+            approver_id = (select id from st_member where name = 'admin')
+          where id = {id}
+          """))
+      }
+    }
+  })
+}
+
 // ## A review from end to end
 // Each of these goes on from the one before, and the first from `with_faulty_draft`.
 
