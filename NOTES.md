@@ -2,6 +2,7 @@
 
 ## Open questions about the spec
 - **Should `impact.csv`'s name say which list of services it goes by?** The ticket's cases fix its name with no version in it, but an open proposal's impact follows the list. So two of one name are of the same revision's moves, yet have different rows if a list was put between them. Rule 18 covers them only under one list.
+- **Should a list that's put just before a draft need its version too?** The ticket only covers later lists. So an author can still empty the list and then draft, and a plain approval passes. That proposal's impact gets 409 `no_services`, so it shows no `unlisted_lost` either.
 
 ## Rules that must always hold
 1. A group that any candidate covers gets exactly one RP: the lowest priority, then the highest hash, then the highest address. The order of the candidates never matters.
