@@ -1,29 +1,19 @@
 # Notes
 
-## Open questions about the spec
-- **Should `impact.csv`'s name say which list of services it goes by?** The ticket's cases fix its name with no version in it, but an open proposal's impact follows the list. So two of one name are of the same revision's moves, yet have different rows if a list was put between them. Rule 18 covers them only under one list.
-- **Should a list that's put just before a draft need its version too?** The ticket only covers later lists. So an author can still empty the list and then draft, and a plain approval passes. That proposal's impact gets 409 `no_services`, so it shows no `unlisted_lost` either.
-
 ## Rules that must always hold
-1. A group that any candidate covers gets exactly one RP: the lowest priority, then the highest hash, then the highest address. The order of the candidates never matters.
-2. The hash is the bootstrap formula, with 32-bit wraparound, modulo 2^31.
-3. A preview lists every group that will move, with its true old and new RP, and no group that stays. `moves.csv` lists the same. Both cover groups that aren't in use.
-4. A preview changes nothing.
-5. An approval applies exactly what was previewed, and only if the candidate set is still the one that it was previewed against. So it never applies another revision than the approver's.
-6. The candidate set changes only when an engineer other than the author approves a proposal.
-7. Only an engineer who is signed in sees or changes anything.
-8. A proposal's `after` is its `before` with just its `changes` made. Nothing of an earlier revision is left in it.
-9. A set never lists an address twice, and is read back as it was stored.
-10. A proposal is shown as `open` exactly when a second engineer can approve it, if they give its revision and the list's version, and accept any outage that it causes.
-11. A newly added admin can disable every earlier admin, and no earlier admin can disable them.
-12. A whole file named `proposal-ID-moves.csv` lists every move of that proposal's revision 1, and `proposal-ID-revision-N-moves.csv` every move of its revision N. The proposal was open or approved when the download began.
-13. An impact report and its file count and list exactly the preview's moves among the groups in use, which are those in any service's ranges. The report's `unlisted_lost` counts exactly the other groups that have an RP in `before` and none in `after`.
-14. No approval takes the last RP from a group in use unless the approver named each of its services, even if the list of services changes at that moment.
-15. An approved proposal never changes, and nor does its impact.
-16. Only its author can correct a proposal.
-17. No approval goes by a list of services that was put after the proposal was drafted, unless the approver gave its version.
-18. Two whole files of a proposal's moves that have the same name list the same moves.
-19. Once an engineer is disabled, no proposal of theirs is newly approved, or shown as `open`.
+1. A group that any candidate covers gets exactly one RP: the lowest priority, then the highest hash, then the highest address. The order of the candidates never matters. The hash is the bootstrap formula, with 32-bit wraparound, modulo 2^31.
+2. A set never lists an address twice, and is read back as it was stored.
+3. A proposal's `after` is its `before` with just its `changes` made. Only its author can correct it, and nothing of an earlier revision is then left in it.
+4. A preview changes nothing. It lists every group that will move, in use or not, with its true old and new RP, and no group that stays.
+5. A whole file named `proposal-ID-moves.csv` lists the preview's moves for that proposal's revision 1, and `proposal-ID-revision-N-moves.csv` those for its revision N. So two whole downloads of `moves.csv` that have the same name list the same moves. The proposal was open or approved when each began.
+6. An impact report and its file count and list exactly the preview's moves among the groups in use, which are those in any service's ranges. The report's `unlisted_lost` counts exactly the other groups that have an RP in `before` and none in `after`.
+7. The candidate set changes only when an engineer other than the author approves a proposal. That applies exactly the revision that the approver reviewed, and only if the set is still the one that it was previewed against.
+8. No approval takes the last RP from a group in use unless the approver named each of its services, even if the list of services changes at that moment.
+9. No approval goes by a list of services that was put after the proposal was drafted, unless the approver gave its version.
+10. A proposal is shown as `open` exactly when a second engineer can approve it, if they give its revision and the list's version, and accept any outage that it causes. Once its author is disabled, nobody can.
+11. An approved proposal never changes, and nor does its impact.
+12. Only an engineer who is signed in sees or changes anything.
+13. A newly added admin can disable every earlier admin, and no earlier admin can disable them.
 
 ## Other rules that a user would notice
 - A longer range doesn't win first. Every candidate that covers a group is compared, as in RFC 2362, so routers that follow RFC 7761 can choose another RP where ranges of different lengths overlap.
@@ -41,7 +31,7 @@
 - Any proposal can be previewed. An open one can be downloaded, and so can an approved one, however many were approved after it.
 - A stale proposal's download, narrowed or not, is refused with 409 `stale`, as a JSON error with no part of a file. One that's under way runs to its end if the proposal goes stale or is corrected meanwhile, with the name and the moves that it began with.
 - A download that `?groups=` narrows is named `proposal-ID-moves-only-FIRST_LENGTH.csv`, from the prefix's first address and its length. With no `?groups=`, or with 224.0.0.0/4, it's `proposal-ID-moves.csv`.
-- From revision 2 on, each of a proposal's files, narrowed or not, has `-revision-N` straight after the id.
+- From revision 2 on, each of a proposal's files, narrowed or not, has `-revision-N` straight after the id. `impact.csv` keeps its name whatever the list's version.
 - A proposal's changes are made in order. Adding a candidate that exists, or updating or removing one that doesn't, refuses the whole draft. A proposal that moves no group is allowed.
 - A group that gains its first RP or loses its last is a move. The missing RP is null in JSON, and `none` in CSV.
 - Neighboring groups that make the same move share a row, so a row needn't be a prefix. A long run may be split where a page ends. The order of the candidates never changes a page.
