@@ -357,6 +357,18 @@ fn approve(approver: TestClient, proposal: Str, terms: Str = "") -> Reply {
   approver.post("{proposal}/approve", terms)
 }
 
+// Returns an approval's body with just the terms that are given, or no body if none is.
+fn giving(revision: Int? = none, services_version: Int? = none, accept_outage: [Str] = []) -> Text {
+  var fields = List<Text>()
+  if revision is some(given) { fields.push("\"revision\":{given}") }
+  if services_version is some(given) { fields.push("\"services_version\":{given}") }
+  if not accept_outage.is_empty() {
+    fields.push("\"accept_outage\":{json.encode(accept_outage)}")
+  }
+
+  if fields.is_empty() { "" } else { "\{{fields.join(",")}}" }
+}
+
 test "a second engineer's approval applies a proposal, once" {
   with_server(() => {
     (ann, bo) = two_engineers()
@@ -761,7 +773,7 @@ test "any engineer replaces the list of services, from its current version" {
     expect put_services(bo, 1, []).body == `{"version":2}`
     expect ann.get("/services").body == `{"version":2,"changed_by":"bo","services":[]}`
     expect ann.get(proposal).text_at("status") == "open"
-    expect approve(bo, proposal, under_list(2)).status() == 200
+    expect approve(bo, proposal, giving(services_version: 2)).status() == 200
   })
 }
 
@@ -941,7 +953,7 @@ test "an open proposal's impact follows the list, and an approved one's never ch
     ]
     expect_impact_file(bo, 2, rows)
 
-    expect approve(bo, proposal, under_list(2)).status() == 200
+    expect approve(bo, proposal, giving(services_version: 2)).status() == 200
     expect put_services(ann, 2, three_services()).body == `{"version":3}`
     expect ann.get("{proposal}/impact").body == impact.body
     expect_impact_file(ann, 2, rows)
@@ -1023,7 +1035,7 @@ test "an impact's file that's under way outlasts a new list and another's approv
       () => {
         wait(50ms)
         expect put_services(ann, 1, []).status() == 200
-        expect approve(bo, rival, under_list(2)).status() == 200
+        expect approve(bo, rival, giving(services_version: 2)).status() == 200
         Clock.now()
       },
     )
@@ -1058,9 +1070,10 @@ test "proposals from before there were services still open" {
       expect_no_impact(admin, "/proposals/1")
       expect admin.get("/proposals/2/impact").int_at("moved") == 17
       expect admin.get("/proposals/1").json_at("accepted_outage") == "[]"
-      expect is_outage(approve(admin, "/proposals/2", under_list(1)), "feeds")
-      expect approve(admin, "/proposals/2", under_list(1, ["feeds", "paging", "tv"])).status()
-        == 200
+      expect is_outage(approve(admin, "/proposals/2", giving(services_version: 1)), "feeds")
+      expect approve(admin, "/proposals/2", giving(services_version: 1, accept_outage: [
+        "feeds", "paging", "tv",
+      ])).status() == 200
     },
   )
 }
@@ -1073,12 +1086,13 @@ test "an approval that gives a version of the list is refused unless it's curren
     proposal = draft_drain(ann, bo)
     expect put_services(bo, 1, with_backup()).status() == 200
     rows = stored_rows()
-    for terms in [`{"services_version":0}`, `{"services_version":1}`, `{"services_version":3}`] {
-      expect is_refused(approve(bo, proposal, terms), 409, "services_changed")
+    for version in [0, 1, 3] {
+      refusal = approve(bo, proposal, giving(services_version: version))
+      expect is_refused(refusal, 409, "services_changed")
     }
 
     expect stored_rows() == rows
-    expect approve(bo, proposal, `{"services_version":2}`).body == `{"version":2}`
+    expect approve(bo, proposal, giving(services_version: 2)).body == `{"version":2}`
   })
 }
 
@@ -1105,17 +1119,8 @@ test "an approval's other refusals come before those for its body" {
       expect approve(bo, open, terms).status() == status
     }
 
-    expect approve(bo, open, `{"services_version":0}`).status() == 200
+    expect approve(bo, open, giving(services_version: 0)).status() == 200
   })
-}
-
-fn accepting(names: [Str]) -> Text {
-  json.object().put("accept_outage", names.map(name => "{name}")).finish()
-}
-
-fn under_list(version: Int, accepted: [Str] = []) -> Text {
-  names = accepted.map(name => "{name}")
-  json.object().put("services_version", version).put("accept_outage", names).finish()
 }
 
 fn is_outage(reply: Reply, name: Str) -> Bool {
@@ -1156,18 +1161,27 @@ test "an outage is approved only if each service that it hits is named" {
 
     rows = stored_rows()
     expect is_refused(approve(ann, outage), 403, "own_proposal")
-    expect is_refused(approve(bo, outage, `{"services_version":0}`), 409, "services_changed")
-    for nothing in ["", "\{}", `{"services_version":null,"accept_outage":null}`] {
+    expect is_refused(approve(bo, outage, giving(services_version: 0)), 409, "services_changed")
+    for nothing in [
+      "",
+      "\{}",
+      `{"accept_outage":[]}`,
+      `{"services_version":null,"accept_outage":null}`,
+    ] {
       expect is_outage(approve(bo, outage, nothing), "feeds")
     }
 
-    expect is_outage(approve(bo, outage, accepting(["feeds"])), "tv")
-    expect is_outage(approve(bo, outage, accepting(["tv", "tv", "Feeds", "", "\u{0}"])), "feeds")
+    expect is_outage(approve(bo, outage, giving(accept_outage: ["feeds"])), "tv")
+    expect is_outage(
+      approve(bo, outage, giving(accept_outage: ["tv", "tv", "Feeds", "", "\u{0}"])),
+      "feeds",
+    )
     expect stored_rows() == rows and bo.get("/candidates").int_at("version") == 2
     expect bo.get(outage).text_at("status") == "open"
       and not bo.get(outage).contains("accepted_outage")
 
-    expect approve(bo, outage, accepting(["tv", "paging", "feeds", "radio"])).status() == 200
+    expect approve(bo, outage, giving(accept_outage: ["tv", "paging", "feeds", "radio"])).status()
+      == 200
     expect bo.get(outage).json_at("accepted_outage") == `["feeds","tv"]`
     for id in [1, 2] {
       expect bo.get("/proposals/{id}").json_at("accepted_outage") == "[]"
@@ -1192,10 +1206,13 @@ test "an outage names a service just as it's spelled" {
     names = ["NULL", `a "b", \c {service}`, "📺".repeat(100)]
     expect put_services(ann, 0, names.map(name => service(name, ["239.0.0.1"]))).status() == 200
     for at, name in names {
-      expect is_outage(approve(bo, proposal, under_list(1, names[..at])), name)
+      expect is_outage(
+        approve(bo, proposal, giving(services_version: 1, accept_outage: names[..at])),
+        name,
+      )
     }
 
-    expect approve(bo, proposal, under_list(1, names)).status() == 200
+    expect approve(bo, proposal, giving(services_version: 1, accept_outage: names)).status() == 200
     for at, name in names {
       expect bo.get(proposal).text_at("accepted_outage.{at}") == name
     }
@@ -1209,7 +1226,7 @@ test "an approval that races a new list is wholly under the old list or the new 
     expect put_services(ann, 0, [tv]).status() == 200
     proposal = draft_removal(ann, bo)
     replies = simulate(only: [], () => tasks.map_index(3, at => match at {
-      0 => approve(bo, proposal, accepting(["tv"]))
+      0 => approve(bo, proposal, giving(accept_outage: ["tv"]))
       1 => put_services(ann, 1, [tv, service("feeds", ["239.0.0.2"])])
       else => ann.get("{proposal}/impact")
     }))
@@ -1264,19 +1281,17 @@ test "every proposal starts at revision 1, including those already stored" {
   )
 }
 
-fn of_revision(revision: Int) -> Text { json.object().put("revision", revision).finish() }
-
 test "an approval that gives a revision is refused unless it's the proposal's" {
   with_server(() => {
     (ann, bo) = two_engineers()
     proposal = draft(ann, [add("10.0.0.1", 10)])
     rows = stored_rows()
     for revision in [-1, 0, 2] {
-      expect is_refused(approve(bo, proposal, of_revision(revision)), 409, "proposal_changed")
+      expect is_refused(approve(bo, proposal, giving(revision: revision)), 409, "proposal_changed")
     }
 
     expect stored_rows() == rows
-    expect approve(bo, proposal, of_revision(1)).body == `{"version":1}`
+    expect approve(bo, proposal, giving(revision: 1)).body == `{"version":1}`
   })
 }
 
@@ -1291,7 +1306,7 @@ test "the database itself refuses an approval that ignores the revision, as an o
       ) fails error.Error { cause: :constraint("approval_is_of_revision"), .. }
     }
 
-    expect approve(bo, proposal, of_revision(2)).status() == 200
+    expect approve(bo, proposal, giving(revision: 2)).status() == 200
   })
 }
 
@@ -1442,24 +1457,24 @@ test "a correction has a draft's rules and limits" {
 test "an approval never applies a correction that came after the review" {
   with_faulty_draft((ann, bo) => {
     expect correct(ann, "/proposals/2", [removal]).status() == 200
-    expect is_outage(approve(bo, "/proposals/2", of_revision(2)), "tv")
+    expect is_outage(approve(bo, "/proposals/2", giving(revision: 2)), "tv")
     expect correct(ann, "/proposals/2", [removal, widening]).status() == 200
     rows = stored_rows()
     for terms in [
       "",
       "\{}",
       `{"revision":null}`,
-      accepting(["tv"]),
-      of_revision(1),
-      of_revision(2),
+      giving(accept_outage: ["tv"]),
+      giving(revision: 1),
+      giving(revision: 2),
     ] {
       expect is_refused(approve(bo, "/proposals/2", terms), 409, "proposal_changed")
     }
 
-    expect is_refused(approve(ann, "/proposals/2", of_revision(3)), 403, "own_proposal")
+    expect is_refused(approve(ann, "/proposals/2", giving(revision: 3)), 403, "own_proposal")
     expect stored_rows() == rows
 
-    expect approve(bo, "/proposals/2", of_revision(3)).body == `{"version":2}`
+    expect approve(bo, "/proposals/2", giving(revision: 3)).body == `{"version":2}`
     shown = bo.get("/proposals/2")
     expect shown.int_at("revision") == 3 and shown.json_at("accepted_outage") == "[]"
     expect bo.get("/candidates").json_at("candidate_set") == shown.json_at("after")
@@ -1603,14 +1618,14 @@ test "an outage can't be approved unseen by emptying or widening the list" {
     wider: List<Text> = [service("tv", ["232.1.0.0/16"])]
     expect put_services(ann, 1, wider[..each(0, 1)]).status() == 200
     rows = stored_rows()
-    for terms in [accepting(["tv"]), "", "\{}", `{"services_version":null}`] {
+    for terms in [giving(accept_outage: ["tv"]), "", "\{}", `{"services_version":null}`] {
       refusal = approve(bo, "/proposals/2", terms)
       expect is_refused(refusal, 409, "services_changed")
       expect refusal.text_at("error").contains("services_version")
     }
 
     expect stored_rows() == rows
-    reviewed = `{"services_version":2,"accept_outage":["tv"]}`
+    reviewed = giving(services_version: 2, accept_outage: ["tv"])
     expect approve(bo, "/proposals/2", reviewed).status() == 200
   })
 }
@@ -1635,7 +1650,7 @@ test "a proposal goes stale when its author is disabled, even for their new acco
 
     rows = stored_rows()
     for approver in [bo, add_engineer(admin, "ann2")] {
-      for terms in ["", under_list(7), "yes"] {
+      for terms in ["", giving(services_version: 7), "yes"] {
         refusal = approve(approver, proposal, terms)
         expect is_refused(refusal, 409, "stale") and refusal.text_at("error").contains("disabled")
       }
@@ -1716,9 +1731,9 @@ fn review_under_later_lists(ann: TestClient, bo: TestClient) {
   radio = service("radio", ["232.1.1.0/24"], owner: "Audio")
   expect put_services(ann, 2, [tv, radio]).status() == 200
   expect bo.get("/proposals/2/impact").int_at("unlisted_lost") == 251_592_704
-  unversioned = accepting(["radio", "tv"])
+  unversioned = giving(accept_outage: ["radio", "tv"])
   expect is_refused(approve(bo, "/proposals/2", unversioned), 409, "services_changed")
-  expect is_outage(approve(bo, "/proposals/2", `{"services_version":3}`), "radio")
+  expect is_outage(approve(bo, "/proposals/2", giving(services_version: 3)), "radio")
   expect bo.get("/proposals/2").text_at("status") == "open"
 }
 
@@ -1729,8 +1744,8 @@ fn review_correction(ann: TestClient, bo: TestClient) {
 
   kill()
   start([])
-  expect is_refused(approve(bo, "/proposals/2", of_revision(2)), 409, "services_changed")
-  expect approve(bo, "/proposals/2", `{"revision":2,"services_version":3}`).status() == 200
+  expect is_refused(approve(bo, "/proposals/2", giving(revision: 2)), 409, "services_changed")
+  expect approve(bo, "/proposals/2", giving(revision: 2, services_version: 3)).status() == 200
   expect_corrected_files(bo)
 }
 
@@ -1837,7 +1852,7 @@ test "stored proposals count as drafted at list 0, and a stored list may have a 
       expect admin.get("/proposals/3").text_at("status") == "stale"
 
       expect is_refused(approve(admin, "/proposals/2"), 409, "services_changed")
-      expect approve(admin, "/proposals/2", `{"services_version":1}`).status() == 200
+      expect approve(admin, "/proposals/2", giving(services_version: 1)).status() == 200
       expect put_services(admin, 1, [tv]).text_at("field") == "services[0].owner"
       expect put_services(admin, 1, []).status() == 200
       expect_impact_file(admin, 2, [row])
@@ -2016,17 +2031,6 @@ fn model_changes(old_rp: Str, new_rp: Str) -> List<Text> {
   changes
 }
 
-fn model_terms(accepts: ListSize, revision: Int?, version: Int?) -> Text {
-  var fields = List<Text>()
-  if accepts > 0 {
-    fields.push("\"accept_outage\":{json.encode(model_services[..accepts])}")
-  }
-
-  if revision is some(given) { fields.push("\"revision\":{given}") }
-  if version is some(given) { fields.push("\"services_version\":{given}") }
-  if fields.is_empty() { "" } else { "\{{fields.join(",")}}" }
-}
-
 fn compare_with_model(actions: [Action]) {
   with_server(() => {
     (ann, bo) = two_engineers()
@@ -2069,10 +2073,10 @@ fn compare_with_model(actions: [Action]) {
         ) => if not proposals.is_empty() {
           at = proposals.size - 1 - Int(age) % proposals.size
           chosen = proposals[at]
-          terms = model_terms(
-            accepts,
-            if gives_revision { chosen.revision } else { none },
-            if gives_version { list.version } else { none },
+          terms = giving(
+            revision: if gives_revision { chosen.revision } else { none },
+            services_version: if gives_version { list.version } else { none },
+            accept_outage: model_services[..accepts],
           )
           reply = approve(clients[Int(approver)], chosen.path, terms)
           if chosen.status == "approved" {
