@@ -47,6 +47,8 @@ fn add_engineer(admin: TestClient, name: Str) -> TestClient {
   signed_in(name)
 }
 
+fn disable(admin: TestClient, name: Str) -> Reply { admin.post("/engineers/{name}/disable", "") }
+
 test "only the admin adds and disables engineers" {
   with_server(() => {
     admin = signed_in("admin")
@@ -56,10 +58,10 @@ test "only the admin adds and disables engineers" {
     expect ann.post("/engineers", second_account).status() == 403
     expect admin.post("/engineers", credentials("ANN", "secret of ANN")).status() == 409
 
-    expect ann.post("/engineers/bo/disable", "").status() == 403
-    expect admin.post("/engineers/nobody/disable", "").status() == 404
-    expect admin.post("/engineers/admin/disable", "").status() == 403
-    expect admin.post("/engineers/bo/disable", "").status() == 204
+    expect disable(ann, "bo").status() == 403
+    expect disable(admin, "nobody").status() == 404
+    expect disable(admin, "admin").status() == 403
+    expect disable(admin, "bo").status() == 204
     expect bo.post("/logout", "").status() == 401
     expect log_in("bo", "secret of bo").status() == 403
   })
@@ -70,7 +72,7 @@ test "an engineer who is named by an email address can be disabled" {
     admin = signed_in("admin")
     for name in ["ann@example.com", "bo@noc"] {
       engineer = add_engineer(admin, name)
-      expect admin.post("/engineers/{name}/disable", "").status() == 204
+      expect disable(admin, name).status() == 204
       expect engineer.get("/candidates").status() == 401
       expect log_in(name, "secret of {name}").status() == 403
     }
@@ -116,8 +118,6 @@ test "a new password ends the old one and its sessions" {
 fn restart_with_admin(name: Str) {
   start(["ADMIN_NAME={name}", "ADMIN_PASSWORD=secret of {name}"])
 }
-
-fn disable(admin: TestClient, name: Str) -> Reply { admin.post("/engineers/{name}/disable", "") }
 
 fn is_refused(reply: Reply, status: Int, code: Str) -> Bool {
   reply.status() == status and reply.text_at("code") == code
@@ -276,6 +276,22 @@ fn set_priority(address: Str, priority: Int) -> Text {
   json.object().put("action", "update").put("address", address).put("priority", priority).finish()
 }
 
+fn set_ranges(address: Str, ranges: [Str]) -> Text {
+  listed = ranges.map(range => "{range}")
+  json.object().put("action", "update").put("address", address).put("ranges", listed).finish()
+}
+
+fn remove(address: Str) -> Text {
+  json.object().put("action", "remove").put("address", address).finish()
+}
+
+fn set_hash_mask(length: Int) -> Text {
+  json.object().put("action", "set_hash_mask").put("length", length).finish()
+}
+
+const removal: Text = remove("10.0.0.1")
+const widening: Text = set_ranges("10.0.0.2", ["224.0.0.0/4"])
+
 fn draft_body(changes: [Text], title: Str) -> Text {
   "\{\"title\":\"{title}\",\"changes\":[{changes.join(",")}]}"
 }
@@ -331,9 +347,9 @@ test "a draft that can't be applied says why, and isn't saved" {
 test "a draft is accepted up to its limits, and no further" {
   with_server(() => {
     admin = signed_in("admin")
-    change = `{"action":"set_hash_mask","length":30}`
+    change = set_hash_mask(30)
     for (count, status) in [(250, 201), (251, 400)] {
-      expect send_draft(admin, List.filled_by(count, _ => "{change}")).status() == status
+      expect send_draft(admin, List.filled(count, change)).status() == status
     }
 
     for (length, status) in [(0, 400), (200, 201), (201, 400)] {
@@ -536,7 +552,7 @@ test "a change of the hash mask alone moves groups" {
   with_server(() => {
     (ann, bo) = two_engineers()
     expect approve(bo, draft_tie(ann, bo)).status() == 200
-    proposal = draft(ann, [`{"action":"set_hash_mask","length":28}`])
+    proposal = draft(ann, [set_hash_mask(28)])
     expect bo.get("{proposal}/preview?groups=239.1.1.0/28").json_at("moves")
       == `[{"first_group":"239.1.1.4","last_group":"239.1.1.11","old_rp":"10.0.0.2","new_rp":"10.0.0.1"}]`
   })
@@ -589,10 +605,15 @@ fn expect_named(reply: Reply, name: Str) {
     == "attachment; filename=\"{name}\"; filename*=UTF-8''{name}"
 }
 
-// Proposal 1 is approved, and proposal 2 moves 239.0.0.0/8 to its second RP.
-fn draft_move_of_239(ann: TestClient, bo: TestClient) {
+// Approves proposal 1, in which 10.0.0.1 has every group, and 10.0.0.2 backs it up for 239.0.0.0/8.
+fn deploy_main_and_backup(ann: TestClient, bo: TestClient) {
   as_deployed = draft(ann, [add("10.0.0.1", 10), add("10.0.0.2", 20, "239.0.0.0/8")])
   expect approve(bo, as_deployed).status() == 200
+}
+
+// Proposal 2 moves 239.0.0.0/8 to the backup.
+fn draft_move_of_239(ann: TestClient, bo: TestClient) {
+  deploy_main_and_backup(ann, bo)
   expect draft(ann, [set_priority("10.0.0.2", 5)]) == "/proposals/2"
 }
 
@@ -728,7 +749,7 @@ test "a download breaks off when its engineer is disabled" {
     (ann, bo) = two_engineers()
     admin = signed_in("admin")
     expect_broken_off(bo, "{draft_tie(ann, bo)}/moves.csv?groups=239.0.0.0/11", () => {
-      expect admin.post("/engineers/bo/disable", "").status() == 204
+      expect disable(admin, "bo").status() == 204
     })
   })
 }
@@ -959,7 +980,7 @@ test "an open proposal's impact follows the list, and an approved one's never ch
     expect_impact_file(ann, 2, rows)
 
     expect approve(bo, draft(ann, [set_priority("10.0.0.2", 1)])).status() == 200
-    expect signed_in("admin").post("/engineers/bo/disable", "").status() == 204
+    expect disable(signed_in("admin"), "bo").status() == 204
     expect put_services(ann, 3, []).status() == 200
     kill()
     start([])
@@ -986,7 +1007,7 @@ test "an impact counts the groups that lose their RP and aren't listed, which st
     (ann, bo) = two_engineers()
     expect approve(bo, draft(ann, [add("10.0.0.1", 10)])).status() == 200
     expect put_services(ann, 0, [service("tv", ["232.1.1.1"])]).status() == 200
-    cut = draft(ann, [`{"action":"update","address":"10.0.0.1","ranges":["232.0.0.0/8"]}`])
+    cut = draft(ann, [set_ranges("10.0.0.1", ["232.0.0.0/8"])])
     impact = bo.get("{cut}/impact")
     expect impact.int_at("moved") == 0 and impact.int_at("unlisted_lost") == 251_658_240
     expect_impact_file(bo, 2, [])
@@ -1019,7 +1040,7 @@ test "an impact's file breaks off when its engineer is disabled" {
     (ann, bo) = two_engineers()
     admin = signed_in("admin")
     expect_broken_off(bo, "{draft_wide_tie(ann, bo)}/impact.csv", () => {
-      expect admin.post("/engineers/bo/disable", "").status() == 204
+      expect disable(admin, "bo").status() == 204
     })
   })
 }
@@ -1128,13 +1149,11 @@ fn is_outage(reply: Reply, name: Str) -> Bool {
     and reply.text_at("error").starts_with("{name} would have groups with no RP.")
 }
 
-const removal: Str = `{"action":"remove","address":"10.0.0.1"}`
-
 test "an outage is approved only if each service that it hits is named" {
   with_server(() => {
     (ann, bo) = two_engineers()
     expect approve(bo, draft_drain(ann, bo)).status() == 200
-    narrowing = `{"action":"update","address":"10.0.0.2","ranges":["239.1.0.0/29","239.1.0.16/28","232.0.0.0/8"]}`
+    narrowing = set_ranges("10.0.0.2", ["239.1.0.0/29", "239.1.0.16/28", "232.0.0.0/8"])
     (outage, rival) = (draft(ann, [removal, narrowing]), draft(ann, [set_priority("10.0.0.2", 30)]))
 
     impact = bo.get("{outage}/impact")
@@ -1319,16 +1338,13 @@ fn with_faulty_draft(scene: fn(TestClient, TestClient)) {
   with_first_admin("ann", () => {
     ann = signed_in("ann")
     bo = add_engineer(ann, "bo")
-    as_deployed = draft(ann, [add("10.0.0.1", 10), add("10.0.0.2", 20, "239.0.0.0/8")])
-    expect approve(bo, as_deployed).status() == 200
+    deploy_main_and_backup(ann, bo)
     tv = service("tv", ["232.1.1.1", "239.1.0.8/29"], owner: "Video")
     expect put_services(ann, 0, [tv]).status() == 200
     expect send_draft(ann, [removal], title: "Retire 10.0.0.1").int_at("id") == 2
     scene(ann, bo)
   })
 }
-
-const widening: Str = `{"action":"update","address":"10.0.0.2","ranges":["224.0.0.0/4"]}`
 
 fn expect_tv_impact(engineer: TestClient, moved: Int, lost: Int) {
   expect engineer.get("/proposals/2/impact").json_at("services")
@@ -1393,8 +1409,8 @@ test "a second correction leaves nothing of the first, and counts once if it's s
 test "a correction is refused for the first reason that applies, and changes nothing" {
   with_faulty_draft((ann, bo) => {
     expect correct(ann, "/proposals/2", [removal, widening]).status() == 200
-    expect draft(bo, [`{"action":"set_hash_mask","length":28}`]) == "/proposals/3"
-    impossible: Str = `{"action":"remove","address":"10.0.0.9"}`
+    expect draft(bo, [set_hash_mask(28)]) == "/proposals/3"
+    impossible = remove("10.0.0.9")
     rows = stored_rows()
     for change in [removal, impossible] {
       for engineer in [ann, bo] {
@@ -1428,7 +1444,7 @@ test "a correction is refused for the first reason that applies, and changes not
 test "a correction has a draft's rules and limits" {
   with_server(() => {
     admin = signed_in("admin")
-    change: Text = `{"action":"set_hash_mask","length":30}`
+    change = set_hash_mask(30)
     proposal = draft(admin, [change])
     cases = [
       (draft_body(List.filled(250, change), "é".repeat(200)), 200),
@@ -1759,9 +1775,9 @@ fn expect_corrected_files(engineer: TestClient) {
 
 fn review_disabled_author(ann: TestClient, bo: TestClient) {
   cy = add_engineer(ann, "cy")
-  expect approve(bo, draft(cy, [`{"action":"set_hash_mask","length":28}`])).status() == 200
-  expect draft(cy, [`{"action":"remove","address":"10.0.0.2"}`]) == "/proposals/4"
-  _ = draft(ann, [`{"action":"update","address":"10.0.0.1","ranges":["232.0.0.0/8"]}`])
+  expect approve(bo, draft(cy, [set_hash_mask(28)])).status() == 200
+  expect draft(cy, [remove("10.0.0.2")]) == "/proposals/4"
+  _ = draft(ann, [set_ranges("10.0.0.1", ["232.0.0.0/8"])])
   expect disable(ann, "cy").status() == 204
 
   for age, status in ["open", "stale", "approved"] {
@@ -2021,12 +2037,8 @@ test "the model agrees about an engineer whose account is replaced" {
 fn model_rp(host: Host?) -> Text { host.map(number => "10.0.0.{number}") else "none" }
 
 fn model_changes(old_rp: Str, new_rp: Str) -> List<Text> {
-  var changes: List<Text> = [
-    if new_rp == "none" { `{"action":"set_hash_mask","length":30}` } else { add(new_rp, 1) },
-  ]
-  if old_rp != "none" {
-    changes.insert(0, json.object().put("action", "remove").put("address", old_rp).finish())
-  }
+  var changes: List<Text> = [if new_rp == "none" { set_hash_mask(30) } else { add(new_rp, 1) }]
+  if old_rp != "none" { changes.insert(0, remove(old_rp)) }
 
   changes
 }
@@ -2143,7 +2155,7 @@ test "nobody sees or changes anything without signing in, or after they're disab
   with_server(() => {
     (ann, bo) = two_engineers()
     proposal = draft(ann, [add("10.0.0.1", 10)])
-    expect signed_in("admin").post("/engineers/bo/disable", "").status() == 204
+    expect disable(signed_in("admin"), "bo").status() == 204
     for outsider in [anonymous(), bo] {
       expect outsider.get("/candidates").status() == 401
         and outsider.get("/proposals").status() == 401
@@ -2165,7 +2177,7 @@ fn set_up_team(name: Str) -> Customer {
   admin = signed_in("admin")
   (author, approver) = (add_engineer(admin, "{name}1"), add_engineer(admin, "{name}2"))
   departed = add_engineer(admin, "{name}3")
-  expect admin.post("/engineers/{name}3/disable", "").status() == 204
+  expect disable(admin, "{name}3").status() == 204
 
   password = "secret of {name}4"
   renewal = json.object().put("old_password", password).put("new_password", password).finish()
@@ -2175,9 +2187,9 @@ fn set_up_team(name: Str) -> Customer {
   expect approve(approver, draft(author, [add(address, 10, "239.0.0.0/24")])).status() == 200
   changes = [
     add("10.0.1.1", 10, "239.0.1.0/24"),
-    "\{\"action\":\"update\",\"address\":\"{address}\",\"ranges\":[\"239.0.2.0\",\"239.0.3.0\"]}",
-    `{"action":"remove","address":"10.0.1.1"}`,
-    `{"action":"set_hash_mask","length":28}`,
+    set_ranges(address, ["239.0.2.0", "239.0.3.0"]),
+    remove("10.0.1.1"),
+    set_hash_mask(28),
   ]
   expect send_draft(approver, changes, title: "For {name}").status() == 201
   expect correct(author, draft(author, changes), changes, title: "By {name}").status() == 200
@@ -2204,7 +2216,7 @@ test "an outsider can't tell that a proposal has been drafted or approved" {
   two_worlds.run(with_server, worlds => {
     (ann, bo) = two_engineers()
     admin = signed_in("admin")
-    expect admin.post("/engineers/bo/disable", "").status() == 204
+    expect disable(admin, "bo").status() == 204
     _ = worlds.secretly(owner: ann, outsiders: [bo, anonymous()], () => {
       approve(admin, draft(ann, [add("10.0.0.1", 10, "239.0.0.0/24")]))
     })
