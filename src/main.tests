@@ -834,8 +834,13 @@ test "a new list is refused if a name or an owner has a formula after a semicolo
           refusal = put_services(admin, version, [tv, service(name, ["232.0.0.1"], owner)])
           expect refusal.status() == 400 and refusal.text_at("field") == "services[1].{field}"
         }
+
+        alone = put_services(admin, 0, [service(name, ["232.0.0.1"], owner)])
+        expect alone.status() == 400 and alone.text_at("field") == "services[0].{field}"
       }
     }
+
+    expect admin.get("/services").int_at("version") == 0
 
     harmless = [`"=1`, "a=b;c", "a;\u{a0}=1", "a;'=1", `a; "`, "a,=1"]
     listed = harmless.map(label => service(label, ["232.0.0.1"], label))
@@ -1013,8 +1018,28 @@ test "an impact counts the groups that lose their RP and aren't listed, which st
     expect_impact_file(bo, 2, [])
 
     expect approve(bo, cut).status() == 200
+    expect bo.get(cut).json_at("accepted_outage") == "[]"
     expect put_services(ann, 1, [service("paging", ["225.0.0.1"])]).status() == 200
     expect bo.get("{cut}/impact").body == impact.body
+  })
+}
+
+test "the count of unlisted losses follows the list and the revision" {
+  with_faulty_draft((ann, bo) => {
+    expect bo.get("/proposals/2/impact").int_at("unlisted_lost") == 251_658_239
+    expect put_services(ann, 1, wide_tv_and_radio()).status() == 200
+    expect bo.get("/proposals/2/impact").int_at("unlisted_lost") == 251_592_704
+
+    expect correct(ann, "/proposals/2", [set_priority("10.0.0.1", 30)]).status() == 200
+    expect bo.get("/proposals/2/impact").int_at("unlisted_lost") == 0
+    expect approve(bo, "/proposals/2", giving(revision: 2, services_version: 2)).status() == 200
+
+    // The list is now older than the draft, so the approval needs no version.
+    cut = draft(ann, [set_ranges("10.0.0.1", ["232.0.0.0/8"])])
+    impact = bo.get("{cut}/impact")
+    expect impact.int_at("groups") == 65_544 and impact.int_at("moved") == 0
+    expect impact.int_at("unlisted_lost") == 234_881_024
+    expect approve(bo, cut).status() == 200
   })
 }
 
@@ -1346,6 +1371,14 @@ fn with_faulty_draft(scene: fn(TestClient, TestClient)) {
   })
 }
 
+// All of radio's groups are among tv's.
+fn wide_tv_and_radio() -> List<Text> {
+  [
+    service("tv", ["232.1.0.0/16", "239.1.0.8/29"], owner: "Video"),
+    service("radio", ["232.1.1.0/24"], owner: "Audio"),
+  ]
+}
+
 fn expect_tv_impact(engineer: TestClient, moved: Int, lost: Int) {
   expect engineer.get("/proposals/2/impact").json_at("services")
     == "[{affected("tv", "Video", 9, moved, lost)}]"
@@ -1529,6 +1562,14 @@ test "a corrected proposal's files say which revision they're of" {
 
       expect correct(ann, "/proposals/2", [set_priority("10.0.0.1", 30)]).status() == 200
     }
+
+    expect approve(bo, "/proposals/2", giving(revision: 4)).status() == 200
+    for (path, ending) in files {
+      expect_named(bo.get("/proposals/2/{path}"), "proposal-2-revision-4-{ending}")
+    }
+
+    row = "239.0.0.0,239.255.255.255,10.0.0.1,10.0.0.2\r\n"
+    expect_file(bo.get("/proposals/2/moves.csv"), "proposal-2-revision-4-moves.csv", row)
   })
 }
 
@@ -1646,6 +1687,30 @@ test "an outage can't be approved unseen by emptying or widening the list" {
   })
 }
 
+test "terms in an approval's URL are ignored" {
+  with_faulty_draft((ann, bo) => {
+    expect put_services(ann, 1, []).status() == 200
+    refusal = bo.post("/proposals/2/approve?services_version=2", "")
+    expect is_refused(refusal, 409, "services_changed")
+  })
+}
+
+test "a later list's version is needed to accept an outage, and still after a correction" {
+  with_faulty_draft((ann, bo) => {
+    expect put_services(ann, 1, wide_tv_and_radio()).status() == 200
+    unversioned = approve(bo, "/proposals/2", giving(accept_outage: ["radio", "tv"]))
+    expect is_refused(unversioned, 409, "services_changed")
+    expect is_outage(approve(bo, "/proposals/2", giving(services_version: 2)), "radio")
+    expect bo.get("/proposals/2").text_at("status") == "open"
+
+    expect correct(ann, "/proposals/2", [set_priority("10.0.0.1", 30)]).status() == 200
+    kill()
+    start([])
+    expect is_refused(approve(bo, "/proposals/2", giving(revision: 2)), 409, "services_changed")
+    expect approve(bo, "/proposals/2", giving(revision: 2, services_version: 2)).status() == 200
+  })
+}
+
 // ## A disabled author
 
 test "a proposal goes stale when its author is disabled, even for their new account" {
@@ -1678,6 +1743,23 @@ test "a proposal goes stale when its author is disabled, even for their new acco
     for part in ["moves.csv", "impact.csv"] { expect_no_stale_file(bo.get("{proposal}/{part}")) }
     expect stored_rows() == rows and kept.map(path => bo.get(path).body) == bodies
     expect approve(admin, other).status() == 200
+  })
+}
+
+test "a disabled engineer's approved proposal stays approved, and still downloads" {
+  with_faulty_draft((ann, bo) => {
+    cy = add_engineer(ann, "cy")
+    approved = draft(cy, [set_hash_mask(28)])
+    expect approve(bo, approved).status() == 200
+    (stale, open) = (draft(cy, [remove("10.0.0.2")]), draft(ann, [remove("10.0.0.2")]))
+    expect disable(ann, "cy").status() == 204
+
+    for age, (path, status) in [(open, "open"), (stale, "stale"), (approved, "approved")] {
+      expect bo.get("/proposals").text_at("items.{age}.status") == status
+      expect bo.get(path).text_at("status") == status
+    }
+
+    for file in ["moves.csv", "impact.csv"] { expect bo.get("{approved}/{file}").status() == 200 }
   })
 }
 
@@ -1725,110 +1807,6 @@ test "the database itself refuses an older copy's approval, under a later list o
           """))
       }
     }
-  })
-}
-
-// ## A review from end to end
-// Each of these goes on from the one before, and the first from `with_faulty_draft`.
-
-fn review_under_later_lists(ann: TestClient, bo: TestClient) {
-  expect_tv_impact(bo, moved: 9, lost: 1)
-  expect bo.get("/proposals/2/impact").int_at("unlisted_lost") == 251_658_239
-  expect_named(bo.get("/proposals/2/moves.csv"), "proposal-2-moves.csv")
-  expect_named(bo.get("/proposals/2/impact.csv"), "proposal-2-impact.csv")
-  expect is_outage(approve(bo, "/proposals/2"), "tv")
-
-  expect put_services(ann, 1, []).status() == 200
-  for query in ["", "?services_version=2"] {
-    expect is_refused(bo.post("/proposals/2/approve{query}", ""), 409, "services_changed")
-  }
-
-  tv = service("tv", ["232.1.0.0/16", "239.1.0.8/29"], owner: "Video")
-  radio = service("radio", ["232.1.1.0/24"], owner: "Audio")
-  expect put_services(ann, 2, [tv, radio]).status() == 200
-  expect bo.get("/proposals/2/impact").int_at("unlisted_lost") == 251_592_704
-  unversioned = giving(accept_outage: ["radio", "tv"])
-  expect is_refused(approve(bo, "/proposals/2", unversioned), 409, "services_changed")
-  expect is_outage(approve(bo, "/proposals/2", giving(services_version: 3)), "radio")
-  expect bo.get("/proposals/2").text_at("status") == "open"
-}
-
-fn review_correction(ann: TestClient, bo: TestClient) {
-  expect correct(ann, "/proposals/2", [set_priority("10.0.0.1", 30)]).status() == 200
-  expect bo.get("/proposals/2/impact").int_at("unlisted_lost") == 0
-  expect_corrected_files(bo)
-
-  kill()
-  start([])
-  expect is_refused(approve(bo, "/proposals/2", giving(revision: 2)), 409, "services_changed")
-  expect approve(bo, "/proposals/2", giving(revision: 2, services_version: 3)).status() == 200
-  expect_corrected_files(bo)
-}
-
-fn expect_corrected_files(engineer: TestClient) {
-  row = "239.0.0.0,239.255.255.255,10.0.0.1,10.0.0.2\r\n"
-  expect_file(engineer.get("/proposals/2/moves.csv"), "proposal-2-revision-2-moves.csv", row)
-  expect_named(engineer.get("/proposals/2/impact.csv"), "proposal-2-revision-2-impact.csv")
-  narrowed = engineer.get("/proposals/2/moves.csv?groups=239.1.0.0/16")
-  expect_named(narrowed, "proposal-2-revision-2-moves-only-239.1.0.0_16.csv")
-}
-
-fn review_disabled_author(ann: TestClient, bo: TestClient) {
-  cy = add_engineer(ann, "cy")
-  expect approve(bo, draft(cy, [set_hash_mask(28)])).status() == 200
-  expect draft(cy, [remove("10.0.0.2")]) == "/proposals/4"
-  _ = draft(ann, [set_ranges("10.0.0.1", ["232.0.0.0/8"])])
-  expect disable(ann, "cy").status() == 204
-
-  for age, status in ["open", "stale", "approved"] {
-    expect bo.get("/proposals").text_at("items.{age}.status") == status
-    expect bo.get("/proposals/{5 - age}").text_at("status") == status
-  }
-
-  expect is_refused(approve(bo, "/proposals/4"), 409, "stale")
-  for part in ["preview", "impact"] { expect bo.get("/proposals/4/{part}").status() == 200 }
-  for file in ["moves.csv", "impact.csv"] {
-    expect_no_stale_file(bo.get("/proposals/4/{file}"))
-    expect bo.get("/proposals/3/{file}").status() == 200
-  }
-
-  expect bo.get("/candidates").int_at("version") == 3
-}
-
-fn review_unlisted_loss(ann: TestClient, bo: TestClient) {
-  impact = bo.get("/proposals/5/impact")
-  expect impact.int_at("groups") == 65_544 and impact.int_at("moved") == 0
-  expect impact.int_at("unlisted_lost") == 234_881_024
-  expect approve(bo, "/proposals/5").status() == 200
-  expect bo.get("/proposals/5").json_at("accepted_outage") == "[]"
-  expect put_services(ann, 3, [service("paging", ["225.0.0.1"], owner: "Voice")]).status() == 200
-  expect bo.get("/proposals/5/impact").body == impact.body
-}
-
-fn review_formulas(ann: TestClient) {
-  cases = [
-    ("tv", "a;=1+1;", "owner"),
-    ("tv", "a; +1", "owner"),
-    ("tv", `a;"-1`, "owner"),
-    ("x;y;@z", "Video", "name"),
-  ]
-  for (name, owner, field) in cases {
-    refusal = put_services(ann, 4, [service(name, ["232.1.1.1"], owner)])
-    expect refusal.status() == 400 and refusal.text_at("field") == "services[0].{field}"
-  }
-
-  expect ann.get("/services").int_at("version") == 4
-  harmless = service("tv;", ["232.1.1.1"], owner: "ann@video; bo@voice")
-  expect put_services(ann, 4, [harmless]).status() == 200
-}
-
-test "an approver isn't misled by later lists, a correction or a disabled author" {
-  with_faulty_draft((ann, bo) => {
-    review_under_later_lists(ann, bo)
-    review_correction(ann, bo)
-    review_disabled_author(ann, bo)
-    review_unlisted_loss(ann, bo)
-    review_formulas(ann)
   })
 }
 
