@@ -17,9 +17,14 @@ with scenarios
 // The test database accepts any client, so its password is empty.
 with Keys, KeyChecks = FakeKeys.with_keys([("DATABASE_URL", "".bytes)])
 
+// The server starts on a database that has had `steps` and holds `rows`, and runs any later steps.
+fn with_database(steps: [db.Step], rows: [Sql], admin: Str, scene: fn()) {
+  (name, password) = ("ADMIN_NAME={admin}", "ADMIN_PASSWORD=secret of {admin}")
+  test_db.run(main, steps, settings: [name, password], inserts: rows, scene)
+}
+
 fn with_first_admin(name: Str, scene: fn()) {
-  settings = ["ADMIN_NAME={name}", "ADMIN_PASSWORD=secret of {name}"]
-  test_db.run(main, database.Migrations.steps, settings: [settings[0], settings[1]], scene)
+  with_database(database.Migrations.steps, [], name, scene)
 }
 
 fn with_server(scene: fn()) { with_first_admin("admin", scene) }
@@ -1092,6 +1097,20 @@ test "an impact's file that's under way outlasts a new list and another's approv
   })
 }
 
+// Each earlier build is named for what it lacked. It left a database that has had just the first
+// `steps` of the migrations, which are only ever added to at the end.
+table Build             | steps: Size {
+  before_services       | 9   // The next is create_current_services.
+  before_revisions      | 13  // The next is add_revision.
+  before_draft_versions | 15  // The next is add_services_version_at_draft.
+}
+
+// Starts today's server on the rows that an earlier build left, and gives the scene its admin.
+fn with_upgrade_from(build: Build, rows: Sql, scene: fn(TestClient)) {
+  steps = database.Migrations.steps[..build.steps]
+  with_database(steps, [rows], "admin", () => scene(signed_in("admin")))
+}
+
 // These are as the last build without services left them. Proposal 2 removes the only RP.
 const rows_from_before_services: Sql = """
   insert into st_member (id, name, login_name, stamp) values ('a', 'cy', 'cy', ''), ('b', 'di', 'di', '');
@@ -1105,23 +1124,16 @@ const rows_from_before_services: Sql = """
   """
 
 test "proposals from before there were services still open" {
-  test_db.run(
-    main,
-    database.Migrations.steps[..9],
-    settings: ["ADMIN_NAME=admin", "ADMIN_PASSWORD=secret of admin"],
-    inserts: [rows_from_before_services],
-    () => {
-      admin = signed_in("admin")
-      expect put_services(admin, 0, three_services()).status() == 200
-      expect_no_impact(admin, "/proposals/1")
-      expect admin.get("/proposals/2/impact").int_at("moved") == 17
-      expect admin.get("/proposals/1").json_at("accepted_outage") == "[]"
-      expect is_outage(approve(admin, "/proposals/2", giving(services_version: 1)), "feeds")
-      expect approve(admin, "/proposals/2", giving(services_version: 1, accept_outage: [
-        "feeds", "paging", "tv",
-      ])).status() == 200
-    },
-  )
+  with_upgrade_from(:before_services, rows_from_before_services, admin => {
+    expect put_services(admin, 0, three_services()).status() == 200
+    expect_no_impact(admin, "/proposals/1")
+    expect admin.get("/proposals/2/impact").int_at("moved") == 17
+    expect admin.get("/proposals/1").json_at("accepted_outage") == "[]"
+    expect is_outage(approve(admin, "/proposals/2", giving(services_version: 1)), "feeds")
+    expect approve(admin, "/proposals/2", giving(services_version: 1, accept_outage: [
+      "feeds", "paging", "tv",
+    ])).status() == 200
+  })
 }
 
 // ## An approval's terms
@@ -1309,20 +1321,13 @@ test "the database itself refuses an approval that ignores the list, as an older
 // ## Revisions and corrections
 
 test "every proposal starts at revision 1, including those already stored" {
-  test_db.run(
-    main,
-    database.Migrations.steps[..13],
-    settings: ["ADMIN_NAME=admin", "ADMIN_PASSWORD=secret of admin"],
-    inserts: [rows_from_before_services],
-    () => {
-      admin = signed_in("admin")
-      expect draft(admin, [add("10.0.0.2", 10)]) == "/proposals/3"
-      for at in 0..3 {
-        expect admin.get("/proposals").int_at("items.{at}.revision") == 1
-        expect admin.get("/proposals/{at + 1}").int_at("revision") == 1
-      }
-    },
-  )
+  with_upgrade_from(:before_revisions, rows_from_before_services, admin => {
+    expect draft(admin, [add("10.0.0.2", 10)]) == "/proposals/3"
+    for at in 0..3 {
+      expect admin.get("/proposals").int_at("items.{at}.revision") == 1
+      expect admin.get("/proposals/{at + 1}").int_at("revision") == 1
+    }
+  })
 }
 
 test "an approval that gives a revision is refused unless it's the proposal's" {
@@ -1832,26 +1837,19 @@ const rows_from_before_draft_versions: Sql = """
   """
 
 test "stored proposals count as drafted at list 0, and a stored list may have a formula" {
-  test_db.run(
-    main,
-    database.Migrations.steps[..15],
-    settings: ["ADMIN_NAME=admin", "ADMIN_PASSWORD=secret of admin"],
-    inserts: [rows_from_before_draft_versions],
-    () => {
-      admin = signed_in("admin")
-      tv = service("tv", ["239.1.1.1/32"], owner: "a;=1+1;")
-      row = "tv,a;=1+1;,239.1.1.1,239.1.1.1,10.0.0.1,10.0.0.2"
-      expect admin.get("/services").json_at("services") == "[{tv}]"
-      expect_impact_file(admin, 2, [row])
-      expect admin.get("/proposals/3").text_at("status") == "stale"
+  with_upgrade_from(:before_draft_versions, rows_from_before_draft_versions, admin => {
+    tv = service("tv", ["239.1.1.1/32"], owner: "a;=1+1;")
+    row = "tv,a;=1+1;,239.1.1.1,239.1.1.1,10.0.0.1,10.0.0.2"
+    expect admin.get("/services").json_at("services") == "[{tv}]"
+    expect_impact_file(admin, 2, [row])
+    expect admin.get("/proposals/3").text_at("status") == "stale"
 
-      expect is_refused(approve(admin, "/proposals/2"), 409, "services_changed")
-      expect approve(admin, "/proposals/2", giving(services_version: 1)).status() == 200
-      expect put_services(admin, 1, [tv]).text_at("field") == "services[0].owner"
-      expect put_services(admin, 1, []).status() == 200
-      expect_impact_file(admin, 2, [row])
-    },
-  )
+    expect is_refused(approve(admin, "/proposals/2"), 409, "services_changed")
+    expect approve(admin, "/proposals/2", giving(services_version: 1)).status() == 200
+    expect put_services(admin, 1, [tv]).text_at("field") == "services[0].owner"
+    expect put_services(admin, 1, []).status() == 200
+    expect_impact_file(admin, 2, [row])
+  })
 }
 
 // ## Against a plain model
