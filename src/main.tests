@@ -1,41 +1,25 @@
 // These tests run the real server beside an empty database, on a simulated network and clock.
-import error
-import json
-import keys { FakeKeys }
+import keys
 import sql
 import system { FakeEnv }
 import tasks
 import server/access_test { Customer }
 import server/db { Schema }
 import server/request_search
-import server/scenarios { Reply, TestClient, anonymous, as_user, kill, set_peer, start, wait }
+import server/scenarios { TestClient, anonymous, as_user, kill, set_peer, start, wait }
 import server/test_db
 import server/two_worlds
-
-with scenarios
-
-// The test database accepts any client, so its password is empty.
-with Keys, KeyChecks = FakeKeys.with_keys([("DATABASE_URL", "".bytes)])
-
-// The server starts on a database that has had `steps` and holds `rows`, and runs any later steps.
-fn with_database(steps: [db.Step], rows: [Sql], admin: Str, scene: fn()) {
-  (name, password) = ("ADMIN_NAME={admin}", "ADMIN_PASSWORD=secret of {admin}")
-  test_db.run(main, steps, settings: [name, password], inserts: rows, scene)
+import ./scenes/helpers {
+  add, add_engineer, affected, approve, correct, credentials, csv_header, database_keys,
+  deploy_main_and_backup, disable, draft, draft_body, draft_drain, draft_removal, draft_tie,
+  expect_file, expect_impact_file, expect_named, expect_no_impact, expect_no_stale_file,
+  expect_tv_impact, file_name, giving, is_outage, is_refused, log_in, put_services, removal, remove,
+  send_draft, service, set_hash_mask, set_priority, set_ranges, signed_in, stored_rows,
+  three_services, two_engineers, wide_tv_and_radio, widening, with_backup, with_database,
+  with_faulty_draft, with_first_admin, with_server,
 }
 
-fn with_first_admin(name: Str, scene: fn()) {
-  with_database(database.Migrations.steps, [], name, scene)
-}
-
-fn with_server(scene: fn()) { with_first_admin("admin", scene) }
-
-fn credentials(name: Str, password: Str) -> Text {
-  json.object().put("name", name).put("password", password).finish()
-}
-
-fn log_in(name: Str, password: Str) -> Reply {
-  anonymous().post("/login", credentials(name, password))
-}
+with scenarios, Keys, keys.KeyChecks = database_keys()
 
 test "the admin signs in with the password from the settings, and no other" {
   with_server(() => {
@@ -44,15 +28,6 @@ test "the admin signs in with the password from the settings, and no other" {
     expect log_in("nobody", "secret of admin").status() == 401
   })
 }
-
-fn signed_in(name: Str) -> TestClient { as_user(name).with_login(log_in(name, "secret of {name}")) }
-
-fn add_engineer(admin: TestClient, name: Str) -> TestClient {
-  expect admin.post("/engineers", credentials(name, "secret of {name}")).status() == 201
-  signed_in(name)
-}
-
-fn disable(admin: TestClient, name: Str) -> Reply { admin.post("/engineers/{name}/disable", "") }
 
 test "only the admin adds and disables engineers" {
   with_server(() => {
@@ -122,10 +97,6 @@ test "a new password ends the old one and its sessions" {
 
 fn restart_with_admin(name: Str) {
   start(["ADMIN_NAME={name}", "ADMIN_PASSWORD=secret of {name}"])
-}
-
-fn is_refused(reply: Reply, status: Int, code: Str) -> Bool {
-  reply.status() == status and reply.text_at("code") == code
 }
 
 fn stored_accounts() -> List<List<Text?>> { test_db.rows("select * from st_member order by id") }
@@ -263,53 +234,6 @@ test "whatever fails as an admin is added, they end up above the earlier one" {
 
 // ## Proposals
 
-fn two_engineers() -> (TestClient, TestClient) {
-  admin = signed_in("admin")
-  (add_engineer(admin, "ann"), add_engineer(admin, "bo"))
-}
-
-fn add(address: Str, priority: Int, range: Str = "224.0.0.0/4") -> Text {
-  json.object()
-    .put("action", "add")
-    .put("address", address)
-    .put("priority", priority)
-    .put("ranges", [range])
-    .finish()
-}
-
-fn set_priority(address: Str, priority: Int) -> Text {
-  json.object().put("action", "update").put("address", address).put("priority", priority).finish()
-}
-
-fn set_ranges(address: Str, ranges: [Str]) -> Text {
-  listed = ranges.map(range => "{range}")
-  json.object().put("action", "update").put("address", address).put("ranges", listed).finish()
-}
-
-fn remove(address: Str) -> Text {
-  json.object().put("action", "remove").put("address", address).finish()
-}
-
-fn set_hash_mask(length: Int) -> Text {
-  json.object().put("action", "set_hash_mask").put("length", length).finish()
-}
-
-const removal: Text = remove("10.0.0.1")
-const widening: Text = set_ranges("10.0.0.2", ["224.0.0.0/4"])
-
-fn draft_body(changes: [Text], title: Str) -> Text {
-  "\{\"title\":\"{title}\",\"changes\":[{changes.join(",")}]}"
-}
-
-fn send_draft(author: TestClient, changes: [Text], title: Str = "CHG-1") -> Reply {
-  author.post("/proposals", draft_body(changes, title))
-}
-
-// Returns the new proposal's path.
-fn draft(author: TestClient, changes: [Text]) -> Text {
-  "/proposals/{send_draft(author, changes).int_at("id")}"
-}
-
 test "a draft is shown to other engineers, and leaves the candidates alone" {
   with_server(() => {
     (ann, bo) = two_engineers()
@@ -373,22 +297,6 @@ test "a draft that's sent again after a lost reply is saved once" {
 }
 
 // ## Approvals
-
-fn approve(approver: TestClient, proposal: Str, terms: Str = "") -> Reply {
-  approver.post("{proposal}/approve", terms)
-}
-
-// Returns an approval's body with just the terms that are given, or no body if none is.
-fn giving(revision: Int? = none, services_version: Int? = none, accept_outage: [Str] = []) -> Text {
-  var fields = List<Text>()
-  if revision is some(given) { fields.push("\"revision\":{given}") }
-  if services_version is some(given) { fields.push("\"services_version\":{given}") }
-  if not accept_outage.is_empty() {
-    fields.push("\"accept_outage\":{json.encode(accept_outage)}")
-  }
-
-  if fields.is_empty() { "" } else { "\{{fields.join(",")}}" }
-}
 
 test "a second engineer's approval applies a proposal, once" {
   with_server(() => {
@@ -519,12 +427,6 @@ test "the database itself refuses a change to the set without an approval and a 
 
 // ## Previews
 
-// Returns a proposal that ties a second RP with the only one, for every group.
-fn draft_tie(ann: TestClient, bo: TestClient) -> Text {
-  expect approve(bo, draft(ann, [add("10.0.0.1", 10), add("10.0.0.2", 20)])).status() == 200
-  draft(ann, [set_priority("10.0.0.2", 10)])
-}
-
 test "a preview lists each range's old and new RP, with null for none" {
   with_server(() => {
     admin = signed_in("admin")
@@ -563,12 +465,6 @@ test "a change of the hash mask alone moves groups" {
   })
 }
 
-fn stored_rows() -> List<List<Text?>> {
-  test_db.rows("select * from current_set")
-    + test_db.rows("select * from current_services")
-    + test_db.rows("select * from proposal order by id")
-}
-
 test "a preview changes nothing, and reads the same after the approval" {
   with_server(() => {
     (ann, bo) = two_engineers()
@@ -585,8 +481,6 @@ test "a preview changes nothing, and reads the same after the approval" {
 
 // ## Downloads
 
-const csv_header: Str = "first_group,last_group,old_rp,new_rp\r\n"
-
 test "the moves download as CSV" {
   with_server(() => {
     admin = signed_in("admin")
@@ -598,22 +492,6 @@ test "the moves download as CSV" {
     expect admin.get("{proposal}/moves.csv?groups=238.0.0.0/8").body == csv_header
     expect admin.get("/proposals/99/moves.csv").status() == 404
   })
-}
-
-fn expect_file(reply: Reply, name: Str, rows: Str, header: Str = csv_header) {
-  expect reply.status() == 200 and reply.body == "{header}{rows}"
-  expect_named(reply, name)
-}
-
-fn expect_named(reply: Reply, name: Str) {
-  expect reply.header("content-disposition")
-    == "attachment; filename=\"{name}\"; filename*=UTF-8''{name}"
-}
-
-// Approves proposal 1, in which 10.0.0.1 has every group, and 10.0.0.2 backs it up for 239.0.0.0/8.
-fn deploy_main_and_backup(ann: TestClient, bo: TestClient) {
-  as_deployed = draft(ann, [add("10.0.0.1", 10), add("10.0.0.2", 20, "239.0.0.0/8")])
-  expect approve(bo, as_deployed).status() == 200
 }
 
 // Proposal 2 moves 239.0.0.0/8 to the backup.
@@ -643,13 +521,6 @@ test "a download's name says which groups it covers" {
       expect_file(bo.get("/proposals/2/moves.csv{query}"), name, rows)
     }
   })
-}
-
-// The refusal is an ordinary error, with nothing of a file about it.
-fn expect_no_stale_file(reply: Reply) {
-  expect is_refused(reply, 409, "stale")
-  expect reply.header("content-type").starts_with("application/json")
-  expect not reply.contains("attachment") and not reply.contains("first_group")
 }
 
 test "a stale proposal can be previewed but not downloaded, and an approved one still downloads" {
@@ -761,23 +632,6 @@ test "a download breaks off when its engineer is disabled" {
 
 // ## The list of services
 
-fn service(name: Str, ranges: [Str], owner: Str = "NOC") -> Text {
-  listed = ranges.map(range => "{range}")
-  json.object().put("name", name).put("owner", owner).put("ranges", listed).finish()
-}
-
-fn put_services(author: TestClient, version: Int, listed: [Text]) -> Reply {
-  author.put("/services", "\{\"version\":{version},\"services\":[{listed.join(",")}]}")
-}
-
-fn three_services() -> List<Text> {
-  [
-    service("tv", ["239.1.0.8/29", "232.1.1.1"], owner: "Video"),
-    service("feeds", ["239.1.0.0/29", "239.1.0.8/29", "239.1.0.4/30"], owner: "Trading, London"),
-    service("paging", ["239.1.0.16"], owner: "Voice"),
-  ]
-}
-
 test "any engineer replaces the list of services, from its current version" {
   with_server(() => {
     (ann, bo) = two_engineers()
@@ -883,47 +737,6 @@ test "of two lists that are put at once, only one is saved" {
 }
 
 // ## Impacts
-
-// Proposal 1 ties two RPs, version 1 of the list has three services, and proposal 2 drains an RP.
-fn draft_drain(ann: TestClient, bo: TestClient) -> Text {
-  tie = draft(ann, [add("10.0.0.1", 10, "239.0.0.0/8"), add("10.0.0.2", 10, "239.0.0.0/8")])
-  expect approve(bo, tie).status() == 200
-  expect put_services(ann, 0, three_services()).status() == 200
-  draft(ann, [set_priority("10.0.0.2", 20)])
-}
-
-fn with_backup() -> List<Text> {
-  three_services() + [service("backup", ["239.1.0.20"], owner: "Storage")]
-}
-
-fn affected(name: Str, owner: Str, groups: Int, moved: Int, lost: Int) -> Text {
-  json.object()
-    .put("name", name)
-    .put("owner", owner)
-    .put("groups", groups)
-    .put("moved", moved)
-    .put("lost", lost)
-    .finish()
-}
-
-fn expect_no_impact(engineer: TestClient, proposal: Str) {
-  for part in ["impact", "impact.csv"] {
-    expect is_refused(engineer.get("{proposal}/{part}"), 409, "no_services")
-  }
-}
-
-fn file_name(id: Int, revision: Int, ending: Str) -> Text {
-  if revision < 2 { "proposal-{id}-{ending}" } else { "proposal-{id}-revision-{revision}-{ending}" }
-}
-
-fn expect_impact_file(engineer: TestClient, id: Int, rows: [Str], revision: Int = 1) {
-  expect_file(
-    engineer.get("/proposals/{id}/impact.csv"),
-    file_name(id, revision, "impact.csv"),
-    rows.map(row => "{row}\r\n").join(""),
-    header: "service,owner,first_group,last_group,old_rp,new_rp\r\n",
-  )
-}
 
 test "a proposal has no impact to show while its list of services is empty" {
   with_server(() => {
@@ -1181,11 +994,6 @@ test "an approval's other refusals come before those for its body" {
   })
 }
 
-fn is_outage(reply: Reply, name: Str) -> Bool {
-  is_refused(reply, 409, "outage")
-    and reply.text_at("error").starts_with("{name} would have groups with no RP.")
-}
-
 test "an outage is approved only if each service that it hits is named" {
   with_server(() => {
     (ann, bo) = two_engineers()
@@ -1247,12 +1055,6 @@ test "an outage is approved only if each service that it hits is named" {
       .ends_with(`"groups":18,"moved":0,"totals":[],"services":[]}`)
     expect_no_stale_file(bo.get("{rival}/impact.csv"))
   })
-}
-
-// Returns a proposal that removes the only RP.
-fn draft_removal(ann: TestClient, bo: TestClient) -> Text {
-  expect approve(bo, draft(ann, [add("10.0.0.1", 10, "239.0.0.0/8")])).status() == 200
-  draft(ann, [removal])
 }
 
 test "an outage names a service just as it's spelled" {
@@ -1357,36 +1159,6 @@ test "the database itself refuses an approval that ignores the revision, as an o
 
     expect approve(bo, proposal, giving(revision: 2)).status() == 200
   })
-}
-
-fn correct(author: TestClient, proposal: Str, changes: [Text], title: Str = "CHG-2") -> Reply {
-  author.put(proposal, draft_body(changes, title))
-}
-
-// Ann is the admin. Proposal 1 is approved, tv is listed, and her proposal 2 takes an RP from it.
-fn with_faulty_draft(scene: fn(TestClient, TestClient)) {
-  with_first_admin("ann", () => {
-    ann = signed_in("ann")
-    bo = add_engineer(ann, "bo")
-    deploy_main_and_backup(ann, bo)
-    tv = service("tv", ["232.1.1.1", "239.1.0.8/29"], owner: "Video")
-    expect put_services(ann, 0, [tv]).status() == 200
-    expect send_draft(ann, [removal], title: "Retire 10.0.0.1").int_at("id") == 2
-    scene(ann, bo)
-  })
-}
-
-// All of radio's groups are among tv's.
-fn wide_tv_and_radio() -> List<Text> {
-  [
-    service("tv", ["232.1.0.0/16", "239.1.0.8/29"], owner: "Video"),
-    service("radio", ["232.1.1.0/24"], owner: "Audio"),
-  ]
-}
-
-fn expect_tv_impact(engineer: TestClient, moved: Int, lost: Int) {
-  expect engineer.get("/proposals/2/impact").json_at("services")
-    == "[{affected("tv", "Video", 9, moved, lost)}]"
 }
 
 test "a correction replaces a proposal's title and changes, and nothing else" {
