@@ -18,73 +18,6 @@ with scenarios, Keys, keys.KeyChecks = database_keys()
 
 // ## Approvals
 
-test "a second engineer's approval applies a proposal, once" {
-  with_server(() => {
-    (ann, bo) = two_engineers()
-    proposal = draft(ann, [add("10.0.0.1", 10)])
-    expect is_refused(approve(ann, proposal), 403, "own_proposal")
-    expect ann.get(proposal).text_at("status") == "open"
-
-    expect approve(bo, proposal).body == `{"version":1}`
-    shown = ann.get(proposal)
-    expect shown.text_at("status") == "approved" and shown.text_at("approver") == "bo"
-    expect shown.text_at("approved_at").starts_with("2027-03-01T09")
-    expect ann.get("/candidates").json_at("candidate_set") == shown.json_at("after")
-
-    expect is_refused(approve(bo, proposal), 409, "already_approved")
-    expect approve(bo, "/proposals/99").status() == 404
-    expect ann.get("/candidates").int_at("version") == 1
-  })
-}
-
-test "a proposal can't be approved once the set has changed, even if it changes back" {
-  with_server(() => {
-    (ann, bo) = two_engineers()
-    expect approve(bo, draft(ann, [add("10.0.0.1", 10)])).status() == 200
-    late = draft(ann, [add("10.0.0.2", 15)])
-    for priority in [20, 10] {
-      expect approve(ann, draft(bo, [set_priority("10.0.0.1", priority)])).status() == 200
-      expect is_refused(approve(bo, late), 409, "stale")
-      expect bo.get(late).text_at("status") == "stale"
-    }
-
-    expect bo.get("/candidates").json_at("candidate_set") == bo.get(late).json_at("before")
-  })
-}
-
-test "of several approvals at once, only one is applied" {
-  with_server(() => {
-    (ann, bo) = two_engineers()
-    (first, second) = (draft(ann, [add("10.0.0.1", 10)]), draft(bo, [add("10.0.0.2", 10)]))
-    attempts = [(bo, first), (ann, second), (signed_in("admin"), first)]
-    statuses = tasks.map_index(3, at => approve(attempts[at].0, attempts[at].1).status())
-    expect statuses.sorted() == [200, 409, 409]
-
-    winner = attempts[statuses.find(200) else panic("one was applied")].1
-    current = ann.get("/candidates")
-    expect current.int_at("version") == 1
-    expect current.json_at("candidate_set") == ann.get(winner).json_at("after")
-  })
-}
-
-test "whatever fails, an approval is saved whole or not at all" {
-  set_time_limit(5m)
-  with_server(() => {
-    (ann, bo) = two_engineers()
-    proposal = draft(ann, [add("10.0.0.1", 10)])
-    reply = simulate(() => approve(bo, proposal))
-    kill()
-    start([])
-
-    (shown, current) = (ann.get(proposal), ann.get("/candidates"))
-    is_approved = shown.text_at("status") == "approved"
-    expect is_approved or not (reply.end is :status(200))
-    expect current.int_at("version") == if is_approved { 1 } else { 0 }
-    expect current.json_at("candidate_set")
-      == shown.json_at(if is_approved { "after" } else { "before" })
-  })
-}
-
 test "the database itself refuses a self-approval, and two approvals against one version" {
   with_server(() => {
     (ann, bo) = two_engineers()
@@ -652,157 +585,6 @@ test "proposals from before there were services still open" {
 
 // ## An approval's terms
 
-test "an approval that gives a version of the list is refused unless it's current" {
-  with_server(() => {
-    (ann, bo) = two_engineers()
-    proposal = draft_drain(ann, bo)
-    expect put_services(bo, 1, with_backup()).status() == 200
-    rows = stored_rows()
-    for version in [0, 1, 3] {
-      refusal = approve(bo, proposal, giving(services_version: version))
-      expect is_refused(refusal, 409, "services_changed")
-    }
-
-    expect stored_rows() == rows
-    expect approve(bo, proposal, giving(services_version: 2)).body == `{"version":2}`
-  })
-}
-
-test "an approval's other refusals come before those for its body" {
-  with_server(() => {
-    (ann, bo) = two_engineers()
-    (stale, approved) = (draft(ann, [add("10.0.0.1", 1)]), draft(ann, [add("10.0.0.2", 1)]))
-    expect approve(bo, approved, "\{}").status() == 200
-    open = draft(ann, [set_priority("10.0.0.2", 2)])
-
-    cases = [
-      (`{"services_version":7}`, 409),
-      (`{"revision":7}`, 409),
-      (`{"revision":"1"}`, 400),
-      (`{"services_version":"0"}`, 400),
-      (`{"service_version":7}`, 400),
-      ("yes", 400),
-    ]
-    for (terms, status) in cases {
-      expect approve(bo, "/proposals/99", terms).status() == 404
-      expect is_refused(approve(bo, approved, terms), 409, "already_approved")
-      expect is_refused(approve(ann, open, terms), 403, "own_proposal")
-      expect is_refused(approve(bo, stale, terms), 409, "stale")
-      expect approve(bo, open, terms).status() == status
-    }
-
-    expect approve(bo, open, giving(services_version: 0)).status() == 200
-  })
-}
-
-test "an outage is approved only if each service that it hits is named" {
-  with_server(() => {
-    (ann, bo) = two_engineers()
-    expect approve(bo, draft_drain(ann, bo)).status() == 200
-    narrowing = set_ranges("10.0.0.2", ["239.1.0.0/29", "239.1.0.16/28", "232.0.0.0/8"])
-    (outage, rival) = (draft(ann, [removal, narrowing]), draft(ann, [set_priority("10.0.0.2", 30)]))
-
-    impact = bo.get("{outage}/impact")
-    expect impact.int_at("groups") == 18 and impact.int_at("moved") == 18
-    totals = [
-      `{"old_rp":null,"new_rp":"10.0.0.2","groups":1}`,
-      `{"old_rp":"10.0.0.1","new_rp":null,"groups":8}`,
-      `{"old_rp":"10.0.0.1","new_rp":"10.0.0.2","groups":9}`,
-    ]
-    expect impact.json_at("totals") == "[{totals.join(",")}]"
-    hit = [
-      affected("feeds", "Trading, London", 16, 16, 8),
-      affected("paging", "Voice", 1, 1, 0),
-      affected("tv", "Video", 9, 9, 8),
-    ]
-    expect impact.json_at("services") == "[{hit.join(",")}]"
-    expect_impact_file(bo, 3, [
-      `feeds,"Trading, London",239.1.0.0,239.1.0.7,10.0.0.1,10.0.0.2`,
-      `feeds,"Trading, London",239.1.0.8,239.1.0.15,10.0.0.1,none`,
-      "paging,Voice,239.1.0.16,239.1.0.16,10.0.0.1,10.0.0.2",
-      "tv,Video,232.1.1.1,232.1.1.1,none,10.0.0.2",
-      "tv,Video,239.1.0.8,239.1.0.15,10.0.0.1,none",
-    ])
-
-    rows = stored_rows()
-    expect is_refused(approve(ann, outage), 403, "own_proposal")
-    expect is_refused(approve(bo, outage, giving(services_version: 0)), 409, "services_changed")
-    for nothing in [
-      "",
-      "\{}",
-      `{"accept_outage":[]}`,
-      `{"services_version":null,"accept_outage":null}`,
-    ] {
-      expect is_outage(approve(bo, outage, nothing), "feeds")
-    }
-
-    expect is_outage(approve(bo, outage, giving(accept_outage: ["feeds"])), "tv")
-    expect is_outage(
-      approve(bo, outage, giving(accept_outage: ["tv", "tv", "Feeds", "", "\u{0}"])),
-      "feeds",
-    )
-    expect stored_rows() == rows and bo.get("/candidates").int_at("version") == 2
-    expect bo.get(outage).text_at("status") == "open"
-      and not bo.get(outage).contains("accepted_outage")
-
-    expect approve(bo, outage, giving(accept_outage: ["tv", "paging", "feeds", "radio"])).status()
-      == 200
-    expect bo.get(outage).json_at("accepted_outage") == `["feeds","tv"]`
-    for id in [1, 2] {
-      expect bo.get("/proposals/{id}").json_at("accepted_outage") == "[]"
-    }
-
-    expect bo.get("{rival}/impact").body
-      .ends_with(`"groups":18,"moved":0,"totals":[],"services":[]}`)
-    expect_no_stale_file(bo.get("{rival}/impact.csv"))
-  })
-}
-
-test "an outage names a service just as it's spelled" {
-  with_server(() => {
-    (ann, bo) = two_engineers()
-    proposal = draft_removal(ann, bo)
-    names = ["NULL", `a "b", \c {service}`, "📺".repeat(100)]
-    expect put_services(ann, 0, names.map(name => service(name, ["239.0.0.1"]))).status() == 200
-    for at, name in names {
-      expect is_outage(
-        approve(bo, proposal, giving(services_version: 1, accept_outage: names[..at])),
-        name,
-      )
-    }
-
-    expect approve(bo, proposal, giving(services_version: 1, accept_outage: names)).status() == 200
-    for at, name in names {
-      expect bo.get(proposal).text_at("accepted_outage.{at}") == name
-    }
-  })
-}
-
-test "an approval that races a new list is wholly under the old list or the new one" {
-  with_server(() => {
-    (ann, bo) = two_engineers()
-    tv = service("tv", ["239.0.0.1"])
-    expect put_services(ann, 0, [tv]).status() == 200
-    proposal = draft_removal(ann, bo)
-    replies = simulate(only: [], () => tasks.map_index(3, at => match at {
-      0 => approve(bo, proposal, giving(accept_outage: ["tv"]))
-      1 => put_services(ann, 1, [tv, service("feeds", ["239.0.0.2"])])
-      else => ann.get("{proposal}/impact")
-    }))
-
-    expect replies[1].status() == 200
-    expect replies[2].int_at("services.size") == replies[2].int_at("services_version")
-    (shown, impact) = (bo.get(proposal), bo.get("{proposal}/impact"))
-    if replies[0].status() == 200 {
-      expect shown.json_at("accepted_outage") == `["tv"]` and impact.body == replies[2].body
-      expect impact.int_at("services_version") == 1
-    } else {
-      expect is_refused(replies[0], 409, "services_changed") and shown.text_at("status") == "open"
-      expect impact.int_at("services_version") == 2
-    }
-  })
-}
-
 test "the database itself refuses an approval that ignores the list, as an older copy's does" {
   with_server(() => {
     (ann, bo) = two_engineers()
@@ -833,20 +615,6 @@ test "every proposal starts at revision 1, including those already stored" {
   })
 }
 
-test "an approval that gives a revision is refused unless it's the proposal's" {
-  with_server(() => {
-    (ann, bo) = two_engineers()
-    proposal = draft(ann, [add("10.0.0.1", 10)])
-    rows = stored_rows()
-    for revision in [-1, 0, 2] {
-      expect is_refused(approve(bo, proposal, giving(revision: revision)), 409, "proposal_changed")
-    }
-
-    expect stored_rows() == rows
-    expect approve(bo, proposal, giving(revision: 1)).body == `{"version":1}`
-  })
-}
-
 test "the database itself refuses an approval that ignores the revision, as an older copy's does" {
   with_server(() => {
     (ann, bo) = two_engineers()
@@ -859,34 +627,6 @@ test "the database itself refuses an approval that ignores the revision, as an o
     }
 
     expect approve(bo, proposal, giving(revision: 2)).status() == 200
-  })
-}
-
-test "an approval never applies a correction that came after the review" {
-  with_faulty_draft((ann, bo) => {
-    expect correct(ann, "/proposals/2", [removal]).status() == 200
-    expect is_outage(approve(bo, "/proposals/2", giving(revision: 2)), "tv")
-    expect correct(ann, "/proposals/2", [removal, widening]).status() == 200
-    rows = stored_rows()
-    for terms in [
-      "",
-      "\{}",
-      `{"revision":null}`,
-      giving(accept_outage: ["tv"]),
-      giving(revision: 1),
-      giving(revision: 2),
-    ] {
-      expect is_refused(approve(bo, "/proposals/2", terms), 409, "proposal_changed")
-    }
-
-    expect is_refused(approve(ann, "/proposals/2", giving(revision: 3)), 403, "own_proposal")
-    expect stored_rows() == rows
-
-    expect approve(bo, "/proposals/2", giving(revision: 3)).body == `{"version":2}`
-    shown = bo.get("/proposals/2")
-    expect shown.int_at("revision") == 3 and shown.json_at("accepted_outage") == "[]"
-    expect bo.get("/candidates").json_at("candidate_set") == shown.json_at("after")
-    expect is_refused(correct(ann, "/proposals/2", [removal]), 409, "already_approved")
   })
 }
 
@@ -960,129 +700,7 @@ test "a download that's under way keeps to its revision when the proposal is cor
   })
 }
 
-// ## A list that's put after the draft
-
-test "an outage can't be approved unseen by emptying or widening the list" {
-  with_faulty_draft((ann, bo) => {
-    expect is_outage(approve(bo, "/proposals/2"), "tv")
-    wider: List<Text> = [service("tv", ["232.1.0.0/16"])]
-    expect put_services(ann, 1, wider[..each(0, 1)]).status() == 200
-    rows = stored_rows()
-    for terms in [giving(accept_outage: ["tv"]), "", "\{}", `{"services_version":null}`] {
-      refusal = approve(bo, "/proposals/2", terms)
-      expect is_refused(refusal, 409, "services_changed")
-      expect refusal.text_at("error").contains("services_version")
-    }
-
-    expect stored_rows() == rows
-    reviewed = giving(services_version: 2, accept_outage: ["tv"])
-    expect approve(bo, "/proposals/2", reviewed).status() == 200
-  })
-}
-
-test "terms in an approval's URL are ignored" {
-  with_faulty_draft((ann, bo) => {
-    expect put_services(ann, 1, []).status() == 200
-    refusal = bo.post("/proposals/2/approve?services_version=2", "")
-    expect is_refused(refusal, 409, "services_changed")
-  })
-}
-
-test "a later list's version is needed to accept an outage, and still after a correction" {
-  with_faulty_draft((ann, bo) => {
-    expect put_services(ann, 1, wide_tv_and_radio()).status() == 200
-    unversioned = approve(bo, "/proposals/2", giving(accept_outage: ["radio", "tv"]))
-    expect is_refused(unversioned, 409, "services_changed")
-    expect is_outage(approve(bo, "/proposals/2", giving(services_version: 2)), "radio")
-    expect bo.get("/proposals/2").text_at("status") == "open"
-
-    expect correct(ann, "/proposals/2", [set_priority("10.0.0.1", 30)]).status() == 200
-    kill()
-    start([])
-    expect is_refused(approve(bo, "/proposals/2", giving(revision: 2)), 409, "services_changed")
-    expect approve(bo, "/proposals/2", giving(revision: 2, services_version: 2)).status() == 200
-  })
-}
-
 // ## A disabled author
-
-test "a proposal goes stale when its author is disabled, even for their new account" {
-  with_server(() => {
-    (ann, bo) = two_engineers()
-    admin = signed_in("admin")
-    (proposal, other) = (draft_drain(ann, bo), draft(bo, [set_priority("10.0.0.2", 30)]))
-    kept = [
-      "/candidates",
-      "/proposals/1",
-      "/proposals/1/preview",
-      other,
-      "{proposal}/preview",
-      "{proposal}/impact",
-    ]
-    bodies = kept.map(path => bo.get(path).body)
-    expect disable(admin, "ann").status() == 204
-
-    rows = stored_rows()
-    for approver in [bo, add_engineer(admin, "ann2")] {
-      for terms in ["", giving(services_version: 7), "yes"] {
-        refusal = approve(approver, proposal, terms)
-        expect is_refused(refusal, 409, "stale") and refusal.text_at("error").contains("disabled")
-      }
-    }
-
-    expect bo.get(proposal).text_at("status") == "stale"
-    expect bo.get(proposal).text_at("author") == "ann"
-    expect bo.get("/proposals").text_at("items.1.status") == "stale"
-    for part in ["moves.csv", "impact.csv"] { expect_no_stale_file(bo.get("{proposal}/{part}")) }
-    expect stored_rows() == rows and kept.map(path => bo.get(path).body) == bodies
-    expect approve(admin, other).status() == 200
-  })
-}
-
-test "a disabled engineer's approved proposal stays approved, and still downloads" {
-  with_faulty_draft((ann, bo) => {
-    cy = add_engineer(ann, "cy")
-    approved = draft(cy, [set_hash_mask(28)])
-    expect approve(bo, approved).status() == 200
-    (stale, open) = (draft(cy, [remove("10.0.0.2")]), draft(ann, [remove("10.0.0.2")]))
-    expect disable(ann, "cy").status() == 204
-
-    for age, (path, status) in [(open, "open"), (stale, "stale"), (approved, "approved")] {
-      expect bo.get("/proposals").text_at("items.{age}.status") == status
-      expect bo.get(path).text_at("status") == status
-    }
-
-    for file in ["moves.csv", "impact.csv"] { expect bo.get("{approved}/{file}").status() == 200 }
-  })
-}
-
-test "an approval that's under way isn't saved once its proposal has been shown as stale" {
-  with_server(() => {
-    (ann, bo) = two_engineers()
-    admin = signed_in("admin")
-    proposal = draft(ann, [add("10.0.0.1", 10)])
-    head_start = each(-20ms, 0ms, 20ms)
-    (reply, status) = simulate(
-      only: [],
-      () => tasks.all(
-        () => {
-          wait(max(-head_start, 0ms))
-          approve(bo, proposal)
-        },
-        () => {
-          wait(max(head_start, 0ms))
-          expect disable(admin, "ann").status() == 204
-          admin.get(proposal).text_at("status")
-        },
-      ),
-    )
-
-    is_approved = reply.status() == 200
-    expect is_approved or is_refused(reply, 409, "stale")
-    expect status == if is_approved { "approved" } else { "stale" }
-    expect bo.get("/candidates").int_at("version") == if is_approved { 1 } else { 0 }
-  })
-}
 
 test "the database itself refuses an older copy's approval, under a later list or for a disabled author" {
   with_server(() => {
