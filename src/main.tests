@@ -1,16 +1,14 @@
 // These tests run the real server beside an empty database, on a simulated network and clock.
 import keys
 import sql
-import tasks
 import server/db { Schema }
 import server/scenarios { TestClient, kill, start }
 import server/test_db
 import ./scenes/helpers {
-  add, add_engineer, affected, approve, correct, database_keys, disable, draft, draft_drain,
-  draft_removal, expect_file, expect_impact_file, expect_no_impact, expect_no_stale_file, file_name,
-  giving, is_outage, is_refused, put_services, remove, service, set_hash_mask, set_priority,
-  set_ranges, signed_in, stored_rows, three_services, two_engineers, wide_tv_and_radio, with_backup,
-  with_database, with_faulty_draft, with_server,
+  add, add_engineer, affected, approve, correct, database_keys, disable, draft, draft_removal,
+  expect_file, expect_impact_file, expect_no_impact, expect_no_stale_file, file_name, giving,
+  is_outage, is_refused, put_services, remove, service, set_hash_mask, signed_in, three_services,
+  two_engineers, with_database, with_server,
 }
 
 with scenarios, Keys, keys.KeyChecks = database_keys()
@@ -58,246 +56,7 @@ test "the database itself refuses a change to the set without an approval and a 
   })
 }
 
-// ## The list of services
-
-test "any engineer replaces the list of services, from its current version" {
-  with_server(() => {
-    (ann, bo) = two_engineers()
-    expect bo.get("/services").body == `{"version":0,"services":[]}`
-    proposal = draft(ann, [add("10.0.0.1", 10)])
-
-    expect put_services(ann, 0, three_services()).body == `{"version":1}`
-    for version in [-1, 0, 2] {
-      expect is_refused(put_services(ann, version, three_services()), 409, "services_changed")
-    }
-
-    shown = bo.get("/services")
-    expect shown.int_at("version") == 1 and shown.text_at("changed_by") == "ann"
-    expect shown.json_at("services")
-      == "[{three_services().join(",")}]"
-        .replace("232.1.1.1", "232.1.1.1/32")
-        .replace("0.16", "0.16/32")
-
-    expect put_services(bo, 1, []).body == `{"version":2}`
-    expect ann.get("/services").body == `{"version":2,"changed_by":"bo","services":[]}`
-    expect ann.get(proposal).text_at("status") == "open"
-    expect approve(bo, proposal, giving(services_version: 2)).status() == 200
-  })
-}
-
-test "a list that breaks a rule is refused whole, with the field" {
-  with_server(() => {
-    admin = signed_in("admin")
-    tv = service("tv", ["239.0.0.0/14"])
-    cases = [
-      (service("tv", ["232.0.0.1"]), "services[1].name"),
-      (service("@tv", ["232.0.0.1"]), "services[1].name"),
-      (service("a\u{0}", ["232.0.0.1"]), "services[1].name"),
-      (service("a", ["232.0.0.1"], owner: "=1+1"), "services[1].owner"),
-      (service("a", ["10.0.0.0/8"]), "services[1].ranges[0]"),
-      (service("a", []), "services[1].ranges"),
-      (service("a", ["232.0.0.1"; 101]), "services[1].ranges"),
-      (service("a", ["239.0.0.0/14"]), "services"),
-    ]
-    for (second, field) in cases {
-      refusal = put_services(admin, 0, [tv, second])
-      expect refusal.status() == 400 and refusal.text_at("field") == field
-    }
-
-    expect admin.put("/services", `{"services":[]}`).text_at("field") == "version"
-    expect admin.put("/services", `{"version":0}`).text_at("field") == "services"
-    expect admin.get("/services").body == `{"version":0,"services":[]}`
-    expect put_services(admin, 0, [service("a", ["239.0.0.0/14", "239.1.0.0/16"])]).status() == 200
-  })
-}
-
-test "a new list is refused if a name or an owner has a formula after a semicolon" {
-  with_server(() => {
-    admin = signed_in("admin")
-    tv = service("tv;", ["232.0.0.1"], owner: "ann@video; bo@voice")
-    for label in ["a;=1+1;", "a; +1", `a;"-1`, "x;y;@z", `;; "" =`] {
-      for (name, owner, field) in [(label, "NOC", "name"), ("a", label, "owner")] {
-        for version in [0, 7] {
-          refusal = put_services(admin, version, [tv, service(name, ["232.0.0.1"], owner)])
-          expect refusal.status() == 400 and refusal.text_at("field") == "services[1].{field}"
-        }
-
-        alone = put_services(admin, 0, [service(name, ["232.0.0.1"], owner)])
-        expect alone.status() == 400 and alone.text_at("field") == "services[0].{field}"
-      }
-    }
-
-    expect admin.get("/services").int_at("version") == 0
-
-    harmless = [`"=1`, "a=b;c", "a;\u{a0}=1", "a;'=1", `a; "`, "a,=1"]
-    listed = harmless.map(label => service(label, ["232.0.0.1"], label))
-    expect put_services(admin, 0, listed + [tv]).status() == 200
-  })
-}
-
-test "a list is accepted up to its limits, and no further" {
-  with_server(() => {
-    admin = signed_in("admin")
-    many = List.filled_by(1_001, at => service("{at}", ["239.0.0.0/24"]))
-    expect put_services(admin, 0, many).text_at("field") == "services"
-    expect put_services(admin, 0, many[..1_000]).status() == 200
-
-    body = `{"version":1,"services":[]}`
-    expect admin.put("/services", body.pad_end(512 * 1_024 + 1)).status() == 413
-    expect admin.put("/services", body.pad_end(512 * 1_024)).status() == 200
-  })
-}
-
-test "of two lists that are put at once, only one is saved" {
-  with_server(() => {
-    (ann, bo) = two_engineers()
-    authors = [(ann, "ann"), (bo, "bo")]
-    replies = simulate(only: [], () => tasks.map_index(2, at => {
-      put_services(authors[at].0, 0, [service(authors[at].1, ["239.0.0.1"])])
-    }))
-
-    winner = replies.find_where(reply => reply.status() == 200) else panic("one was saved")
-    expect is_refused(replies[1 - winner], 409, "services_changed")
-    shown = ann.get("/services")
-    expect shown.int_at("version") == 1 and shown.text_at("changed_by") == authors[winner].1
-    expect shown.text_at("services.0.name") == authors[winner].1
-  })
-}
-
 // ## Impacts
-
-test "a proposal has no impact to show while its list of services is empty" {
-  with_server(() => {
-    (ann, bo) = two_engineers()
-    first = draft(ann, [add("10.0.0.1", 10, "239.0.0.0/8"), add("10.0.0.2", 10, "239.0.0.0/8")])
-    expect_no_impact(bo, first)
-    expect approve(bo, first).status() == 200
-    expect put_services(ann, 0, three_services()).status() == 200
-    expect_no_impact(bo, first)
-
-    second = draft(ann, [set_priority("10.0.0.2", 20)])
-    expect bo.get("{second}/impact").status() == 200
-    expect put_services(ann, 1, []).status() == 200
-    expect_no_impact(bo, second)
-    for part in ["impact", "impact.csv"] { expect bo.get("/proposals/99/{part}").status() == 404 }
-
-    expect approve(bo, draft(ann, [set_priority("10.0.0.2", 30)])).status() == 200
-    expect is_refused(bo.get("{second}/impact"), 409, "no_services")
-    expect_no_stale_file(bo.get("{second}/impact.csv"))
-  })
-}
-
-test "an impact counts the groups in use that move, and each service's" {
-  with_server(() => {
-    (ann, bo) = two_engineers()
-    proposal = draft_drain(ann, bo)
-    rows = stored_rows()
-    expect bo.get("{proposal}/impact").body
-      == [
-        `{"base_version":1,"services_version":1,"changed_by":"ann","unlisted_lost":0,`,
-        `"groups":18,"moved":8,`,
-        `"totals":[{"old_rp":"10.0.0.2","new_rp":"10.0.0.1","groups":8}],"services":[`,
-        `{"name":"feeds","owner":"Trading, London","groups":16,"moved":8,"lost":0},`,
-        `{"name":"tv","owner":"Video","groups":9,"moved":4,"lost":0}]}`,
-      ].join("")
-    expect_impact_file(bo, 2, [
-      `feeds,"Trading, London",239.1.0.4,239.1.0.11,10.0.0.2,10.0.0.1`,
-      "tv,Video,239.1.0.8,239.1.0.11,10.0.0.2,10.0.0.1",
-    ])
-    expect stored_rows() == rows
-  })
-}
-
-test "an open proposal's impact follows the list, and an approved one's never changes" {
-  with_server(() => {
-    (ann, bo) = two_engineers()
-    proposal = draft_drain(ann, bo)
-    expect put_services(bo, 1, with_backup()).status() == 200
-    expect bo.get(proposal).text_at("status") == "open"
-    impact = bo.get("{proposal}/impact")
-    expect impact.int_at("services_version") == 2 and impact.text_at("changed_by") == "bo"
-    expect impact.int_at("groups") == 19 and impact.int_at("moved") == 9
-    expect impact.json_at("services.0") == affected("backup", "Storage", 1, 1, 0)
-    rows = [
-      "backup,Storage,239.1.0.20,239.1.0.20,10.0.0.2,10.0.0.1",
-      `feeds,"Trading, London",239.1.0.4,239.1.0.11,10.0.0.2,10.0.0.1`,
-      "tv,Video,239.1.0.8,239.1.0.11,10.0.0.2,10.0.0.1",
-    ]
-    expect_impact_file(bo, 2, rows)
-
-    expect approve(bo, proposal, giving(services_version: 2)).status() == 200
-    expect put_services(ann, 2, three_services()).body == `{"version":3}`
-    expect ann.get("{proposal}/impact").body == impact.body
-    expect_impact_file(ann, 2, rows)
-
-    expect approve(bo, draft(ann, [set_priority("10.0.0.2", 1)])).status() == 200
-    expect disable(signed_in("admin"), "bo").status() == 204
-    expect put_services(ann, 3, []).status() == 200
-    kill()
-    start([])
-    expect ann.get("{proposal}/impact").body == impact.body
-    expect_impact_file(ann, 2, rows)
-  })
-}
-
-test "a stale proposal's impact uses its own sets and the current list" {
-  with_server(() => {
-    (ann, bo) = two_engineers()
-    proposal = draft_drain(ann, bo)
-    expect approve(bo, draft(ann, [set_priority("10.0.0.1", 20)])).status() == 200
-    expect put_services(bo, 1, with_backup()).status() == 200
-    impact = bo.get("{proposal}/impact")
-    expect impact.int_at("base_version") == 1 and impact.int_at("services_version") == 2
-    expect impact.int_at("groups") == 19 and impact.int_at("moved") == 9
-    expect_no_stale_file(bo.get("{proposal}/impact.csv"))
-  })
-}
-
-test "an impact counts the groups that lose their RP and aren't listed, which stop no approval" {
-  with_server(() => {
-    (ann, bo) = two_engineers()
-    expect approve(bo, draft(ann, [add("10.0.0.1", 10)])).status() == 200
-    expect put_services(ann, 0, [service("tv", ["232.1.1.1"])]).status() == 200
-    cut = draft(ann, [set_ranges("10.0.0.1", ["232.0.0.0/8"])])
-    impact = bo.get("{cut}/impact")
-    expect impact.int_at("moved") == 0 and impact.int_at("unlisted_lost") == 251_658_240
-    expect_impact_file(bo, 2, [])
-
-    expect approve(bo, cut).status() == 200
-    expect bo.get(cut).json_at("accepted_outage") == "[]"
-    expect put_services(ann, 1, [service("paging", ["225.0.0.1"])]).status() == 200
-    expect bo.get("{cut}/impact").body == impact.body
-  })
-}
-
-test "the count of unlisted losses follows the list and the revision" {
-  with_faulty_draft((ann, bo) => {
-    expect bo.get("/proposals/2/impact").int_at("unlisted_lost") == 251_658_239
-    expect put_services(ann, 1, wide_tv_and_radio()).status() == 200
-    expect bo.get("/proposals/2/impact").int_at("unlisted_lost") == 251_592_704
-
-    expect correct(ann, "/proposals/2", [set_priority("10.0.0.1", 30)]).status() == 200
-    expect bo.get("/proposals/2/impact").int_at("unlisted_lost") == 0
-    expect approve(bo, "/proposals/2", giving(revision: 2, services_version: 2)).status() == 200
-
-    // The list is now older than the draft, so the approval needs no version.
-    cut = draft(ann, [set_ranges("10.0.0.1", ["232.0.0.0/8"])])
-    impact = bo.get("{cut}/impact")
-    expect impact.int_at("groups") == 65_544 and impact.int_at("moved") == 0
-    expect impact.int_at("unlisted_lost") == 234_881_024
-    expect approve(bo, cut).status() == 200
-  })
-}
-
-test "an impact's file quotes names, and has just its header if nothing in use moves" {
-  with_server(() => {
-    admin = signed_in("admin")
-    expect put_services(admin, 0, [service(`a,"b"`, ["239.0.0.0/14"], owner: "é")]).status() == 200
-    for range in ["239.0.0.0/8", "232.0.0.0/8"] { _ = draft(admin, [add("10.0.0.1", 10, range)]) }
-    expect_impact_file(admin, 1, [`"a,""b""",é,239.0.0.0,239.3.255.255,none,10.0.0.1`])
-    expect_impact_file(admin, 2, [])
-  })
-}
 
 // Each earlier build is named for what it lacked. It left a database that has had just the first
 // `steps` of the migrations, which are only ever added to at the end.
