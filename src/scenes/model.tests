@@ -1,15 +1,14 @@
-// These tests run the real server beside an empty database, on a simulated network and clock.
+// Compares the server with a plain model, which shares no code with it.
+import json
 import keys
 import server/scenarios { TestClient, kill, start }
-import ./scenes/helpers {
+import ./helpers {
   add, add_engineer, affected, approve, correct, database_keys, disable, draft, expect_file,
   expect_impact_file, expect_no_impact, expect_no_stale_file, file_name, giving, is_outage,
   is_refused, put_services, remove, service, set_hash_mask, signed_in, two_engineers, with_server,
 }
 
 with scenarios, Keys, keys.KeyChecks = database_keys()
-
-// ## Against a plain model
 
 type Engineer = ann | bo
 type Host = Int where 1 <= it <= 3
