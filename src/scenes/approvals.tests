@@ -3,9 +3,10 @@ import keys
 import tasks
 import server/scenarios { kill, start, wait }
 import ./helpers {
-  add, add_engineer, approve, database_keys, disable, draft, draft_drain, expect_no_stale_file,
-  giving, is_refused, remove, set_hash_mask, set_priority, signed_in, stored_rows, two_engineers,
-  with_faulty_draft, with_server,
+  add, add_engineer, approve, correct, database_keys, disable, draft, draft_drain,
+  expect_no_stale_file, giving, is_outage, is_refused, remove, set_hash_mask, set_priority,
+  set_ranges, signed_in, stored_rows, two_engineers, with_faulty_draft, with_half_of_tv_cut,
+  with_server,
 }
 
 with scenarios, Keys, keys.KeyChecks = database_keys()
@@ -26,6 +27,20 @@ test "a second engineer's approval applies a proposal, once" {
     expect is_refused(approve(bo, proposal), 409, "already_approved")
     expect approve(bo, "/proposals/99").status() == 404
     expect ann.get("/candidates").int_at("version") == 1
+  })
+}
+
+test "an approval that's sent again with its key gets the first reply" {
+  with_server(() => {
+    (ann, bo) = two_engineers()
+    proposal = draft(ann, [add("10.0.0.1", 10)])
+    keyed = bo.with_header("idempotency-key", "k")
+    for _ in 0..2 {
+      reply = approve(keyed, proposal)
+      expect reply.status() == 200 and reply.body == `{"version":1}`
+    }
+
+    expect is_refused(approve(bo, proposal), 409, "already_approved")
   })
 }
 
@@ -126,6 +141,30 @@ test "a disabled engineer's approved proposal stays approved, and still download
     }
 
     for file in ["moves.csv", "impact.csv"] { expect bo.get("{approved}/{file}").status() == 200 }
+  })
+}
+
+test "a disabled engineer's correction can still be reviewed, and their list still protects" {
+  with_half_of_tv_cut((ann, bo, di) => {
+    expect draft(di, [set_priority("10.0.0.1", 5)]) == "/proposals/3"
+    expect correct(di, "/proposals/3", [set_ranges("10.0.0.1", ["232.0.0.0/8"])]).status() == 200
+    expect draft(bo, [set_hash_mask(28)]) == "/proposals/4"
+    expect disable(ann, "di").status() == 204
+
+    var page = bo.get("/proposals?limit=1")
+    for at, status in ["open", "stale", "open", "approved"] {
+      if at > 0 {
+        page = bo.get("/proposals?limit=1&after={page.text_at("next")}")
+      }
+
+      expect page.int_at("items.size") == 1 and page.text_at("items.0.status") == status
+    }
+
+    expect bo.get("/proposals/3/preview").int_at("revision") == 2
+    impact = bo.get("/proposals/3/impact")
+    expect impact.int_at("revision") == 2 and impact.text_at("changed_by") == "di"
+    expect impact.int_at("moved") == 0 and impact.int_at("unlisted_lost") == 16_777_216
+    expect is_outage(approve(bo, "/proposals/2"), "tv")
   })
 }
 

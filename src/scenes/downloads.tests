@@ -6,7 +6,7 @@ import server/scenarios { TestClient, set_peer, wait }
 import ./helpers {
   add, approve, correct, csv_header, database_keys, deploy_main_and_backup, disable, draft,
   draft_tie, expect_file, expect_named, expect_no_stale_file, giving, put_services, service,
-  set_priority, signed_in, two_engineers, with_faulty_draft, with_server,
+  set_priority, signed_in, two_engineers, with_faulty_draft, with_half_of_tv_cut, with_server,
 }
 
 with scenarios, Keys, keys.KeyChecks = database_keys()
@@ -118,6 +118,16 @@ test "a stale proposal can be previewed but not downloaded, and an approved one 
 
     row = "224.0.0.0,239.255.255.255,none,10.0.0.1\r\n"
     expect_file(bo.get("/proposals/1/moves.csv"), "proposal-1-moves.csv", row)
+  })
+}
+
+test "a download's groups are checked before its proposal's status" {
+  with_half_of_tv_cut((ann, bo, di) => {
+    file = "{draft(di, [set_priority("10.0.0.1", 5)])}/moves.csv"
+    expect disable(ann, "di").status() == 204
+    refusal = bo.get("{file}?groups=10.0.0.0/8")
+    expect refusal.status() == 400 and refusal.text_at("field") == "groups"
+    expect_no_stale_file(bo.get("{file}?groups=239.0.0.0/8"))
   })
 }
 

@@ -141,6 +141,8 @@ pub fn put_services(author: TestClient, version: Int, listed: [Text]) -> Reply {
   author.put("/services", "\{\"version\":{version},\"services\":[{listed.join(",")}]}")
 }
 
+pub const narrow_tv: Text = service("tv", ["232.1.1.0/30"], owner: "Video")
+
 pub fn three_services() -> List<Text> {
   [
     service("tv", ["239.1.0.8/29", "232.1.1.1"], owner: "Video"),
@@ -179,6 +181,23 @@ pub fn with_faulty_draft(scene: fn(TestClient, TestClient)) {
     expect put_services(ann, 0, [tv]).status() == 200
     expect send_draft(ann, [removal], title: "Retire 10.0.0.1").int_at("id") == 2
     scene(ann, bo)
+  })
+}
+
+// Ann is the admin. Bo has approved Di's proposal 1, and Di has listed tv. Ann's proposal 2 takes
+// the RP from half of tv and the rest of 232.0.0.0/8, and gives one to 233.0.0.0/8.
+pub fn with_half_of_tv_cut(scene: fn(TestClient, TestClient, TestClient)) {
+  with_first_admin("ann", () => {
+    ann = signed_in("ann")
+    (bo, di) = (add_engineer(ann, "bo"), add_engineer(ann, "di"))
+    deployed = draft(di, [
+      `{"action":"add","address":"10.0.0.1","priority":10,"ranges":["232.0.0.0/8","239.0.0.0/8"]}`,
+    ])
+    expect approve(bo, deployed).status() == 200
+    expect put_services(di, 0, [narrow_tv]).status() == 200
+    cut = set_ranges("10.0.0.1", ["232.1.1.0/31", "233.0.0.0/8", "239.0.0.0/8"])
+    expect draft(ann, [cut]) == "/proposals/2"
+    scene(ann, bo, di)
   })
 }
 

@@ -5,7 +5,7 @@ import ./helpers {
   add, affected, approve, correct, database_keys, disable, draft, draft_drain, expect_impact_file,
   expect_no_impact, expect_no_stale_file, giving, is_refused, put_services, service, set_priority,
   set_ranges, signed_in, stored_rows, three_services, two_engineers, wide_tv_and_radio, with_backup,
-  with_faulty_draft, with_server,
+  with_faulty_draft, with_half_of_tv_cut, with_server,
 }
 
 with scenarios, Keys, keys.KeyChecks = database_keys()
@@ -125,6 +125,15 @@ test "an impact counts the groups that lose their RP and aren't listed, which st
     expect bo.get(cut).json_at("accepted_outage") == "[]"
     expect put_services(ann, 1, [service("paging", ["225.0.0.1"])]).status() == 200
     expect bo.get("{cut}/impact").body == impact.body
+  })
+}
+
+test "groups that gain an RP offset none of those that lose one" {
+  with_half_of_tv_cut((_, bo, _) => {
+    impact = bo.get("/proposals/2/impact")
+    expect impact.json_at("services") == "[{affected("tv", "Video", 4, 2, 2)}]"
+    expect impact.int_at("unlisted_lost") == 16_777_212
+    expect_impact_file(bo, 2, ["tv,Video,232.1.1.2,232.1.1.3,10.0.0.1,none"])
   })
 }
 

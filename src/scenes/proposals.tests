@@ -6,7 +6,7 @@ import server/scenarios { kill, start, wait }
 import ./helpers {
   add, approve, correct, database_keys, draft, draft_body, expect_file, expect_impact_file,
   expect_tv_impact, is_refused, removal, remove, send_draft, set_hash_mask, set_priority, signed_in,
-  stored_rows, two_engineers, widening, with_faulty_draft, with_server,
+  stored_rows, two_engineers, widening, with_faulty_draft, with_half_of_tv_cut, with_server,
 }
 
 with scenarios, Keys, keys.KeyChecks = database_keys()
@@ -183,6 +183,14 @@ test "a correction is refused for the first reason that applies, and changes not
 
     expect stored_rows() == stale_rows
     expect [1, 2, 3].map(id => bo.get("/proposals/{id}").int_at("revision")) == [1, 2, 1]
+  })
+}
+
+test "a correction's body is checked before its proposal's status or author" {
+  with_half_of_tv_cut((_, bo, di) => {
+    for refusal in [correct(di, "/proposals/1", []), correct(bo, "/proposals/2", [])] {
+      expect refusal.status() == 400 and refusal.text_at("field") == "changes"
+    }
   })
 }
 

@@ -3,8 +3,8 @@ import keys
 import tasks
 import server/scenarios
 import ./helpers {
-  add, approve, database_keys, draft, giving, is_refused, put_services, service, signed_in,
-  three_services, two_engineers, with_server,
+  add, approve, database_keys, draft, giving, is_refused, narrow_tv, put_services, service,
+  signed_in, three_services, two_engineers, with_server,
 }
 
 with scenarios, Keys, keys.KeyChecks = database_keys()
@@ -31,6 +31,19 @@ test "any engineer replaces the list of services, from its current version" {
     expect ann.get("/services").body == `{"version":2,"changed_by":"bo","services":[]}`
     expect ann.get(proposal).text_at("status") == "open"
     expect approve(bo, proposal, giving(services_version: 2)).status() == 200
+  })
+}
+
+test "a list that's sent again with its key is saved once" {
+  with_server(() => {
+    (ann, bo) = two_engineers()
+    keyed = ann.with_header("idempotency-key", "k")
+    for _ in 0..2 {
+      reply = put_services(keyed, 0, [narrow_tv])
+      expect reply.status() == 200 and reply.body == `{"version":1}`
+    }
+
+    expect bo.get("/services").int_at("version") == 1
   })
 }
 
@@ -81,6 +94,18 @@ test "a new list is refused if a name or an owner has a formula after a semicolo
     harmless = [`"=1`, "a=b;c", "a;\u{a0}=1", "a;'=1", `a; "`, "a,=1"]
     listed = harmless.map(label => service(label, ["232.0.0.1"], label))
     expect put_services(admin, 0, listed + [tv]).status() == 200
+  })
+}
+
+test "a list is refused for its first bad service, and for a formula before a repeated name" {
+  with_server(() => {
+    admin = signed_in("admin")
+    plain = service("a", ["239.0.0.1"], owner: "o")
+    repeat = put_services(admin, 0, [plain, plain, service("b;=1", ["239.0.0.1"], owner: "o")])
+    expect repeat.status() == 400 and repeat.text_at("field") == "services[1].name"
+
+    formula = put_services(admin, 0, [plain, service("a", ["239.0.0.1"], owner: "o;=1")])
+    expect formula.status() == 400 and formula.text_at("field") == "services[1].owner"
   })
 }
 

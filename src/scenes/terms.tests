@@ -5,9 +5,9 @@ import tasks
 import server/scenarios { kill, start }
 import ./helpers {
   add, affected, approve, correct, database_keys, draft, draft_drain, draft_removal,
-  expect_impact_file, expect_no_stale_file, giving, is_outage, is_refused, put_services, removal,
-  service, set_priority, set_ranges, stored_rows, two_engineers, wide_tv_and_radio, widening,
-  with_backup, with_faulty_draft, with_server,
+  expect_impact_file, expect_no_stale_file, giving, is_outage, is_refused, narrow_tv, put_services,
+  removal, service, set_hash_mask, set_priority, set_ranges, stored_rows, two_engineers,
+  wide_tv_and_radio, widening, with_backup, with_faulty_draft, with_half_of_tv_cut, with_server,
 }
 
 with scenarios, Keys, keys.KeyChecks = database_keys()
@@ -36,6 +36,30 @@ test "an approval's other refusals come before those for its body" {
     }
 
     expect approve(bo, open, giving(services_version: 0)).status() == 200
+  })
+}
+
+test "an approval is refused for each missing term in turn, though nothing differs but the numbers" {
+  with_half_of_tv_cut((ann, bo, _) => {
+    rival = draft(bo, [set_hash_mask(28)])
+    expect put_services(ann, 1, [narrow_tv]).body == `{"version":2}`
+    same_change = ann.get("/proposals/2").json_at("changes.0")
+    expect correct(ann, "/proposals/2", [same_change]).int_at("revision") == 2
+
+    refusals: List<(Text, Str)> = [
+      ("\{}", "services_changed"),
+      (giving(services_version: 2), "outage"),
+      (giving(services_version: 2, accept_outage: ["tv"]), "proposal_changed"),
+    ]
+    for (terms, code) in refusals {
+      expect is_refused(approve(bo, "/proposals/2", terms), 409, code)
+    }
+
+    every_term = giving(revision: 2, services_version: 2, accept_outage: ["tv"])
+    reply = approve(bo, "/proposals/2", every_term)
+    expect reply.status() == 200 and reply.body == `{"version":2}`
+    expect bo.get("/proposals/2").json_at("accepted_outage") == `["tv"]`
+    expect bo.get(rival).text_at("status") == "stale"
   })
 }
 
