@@ -3,7 +3,7 @@ import keys
 import system { FakeEnv }
 import tasks
 import server/db
-import server/scenarios { anonymous, kill, start, wait }
+import server/scenarios { TestClient, anonymous, kill, start, wait }
 import server/test_db
 import /src/engineers
 import ./helpers {
@@ -68,6 +68,25 @@ test "a session lasts 30 days" {
     expect admin.get("/candidates").status() == 200
     wait(2h)
     expect admin.get("/candidates").status() == 401
+  })
+}
+
+test "a 21st sign-in ends the account's session that has gone unused the longest" {
+  with_server(() => {
+    var sessions = List<TestClient>()
+    for _ in 0..20 {
+      sessions.push(signed_in("admin"))
+      wait(1m)
+    }
+
+    uses_first_again = each(false, true)
+    if uses_first_again { expect sessions[0].get("/candidates").status() == 200 }
+
+    sessions.push(signed_in("admin"))
+    ended = if uses_first_again { 1 } else { 0 }
+    for at, session in sessions {
+      expect session.get("/candidates").status() == if at == ended { 401 } else { 200 }
+    }
   })
 }
 
