@@ -71,22 +71,36 @@ spec fn Proposal.is_against(self, set: Current) -> Bool {
 pub type Status = open | approved | stale
 pub Status is Json
 
-// What's shown, approved and downloaded goes by this. Comparing versions means that a proposal
-// stays stale if the set changes and then changes back.
-pub fn status_of(
+// The facts that a proposal's status goes by.
+pub data Standing is Row {
   approver_id: Text?,
   base_version: Int,
   current_version: Int,
   author_is_disabled: Bool,
-) -> Status {
+}
+
+// Its moves never happened, and never can.
+pub spec fn Standing.is_stale(self) -> Bool {
+  @approver_id is none and (@base_version != @current_version or @author_is_disabled)
+}
+
+// What's shown, approved and downloaded goes by this. Comparing versions means that a proposal
+// stays stale if the set changes and then changes back.
+pub fn Standing.status(self) -> Status {
   // Nobody is told that a change was applied when it wasn't, or that it wasn't when it was.
-  claim (result is :approved) == (approver_id is not none)
+  claim (result is :approved) == (@approver_id is not none)
 
   // Nothing of a disabled engineer's is shown as open.
-  claim if author_is_disabled { result is not :open }
+  claim if @author_is_disabled { result is not :open }
 
-  if approver_id is not none { return :approved }
-  if base_version == current_version and not author_is_disabled { :open } else { :stale }
+  claim (result is :stale) == @is_stale()
+
+  if @approver_id is not none { return :approved }
+  if @base_version == @current_version and not @author_is_disabled { :open } else { :stale }
+}
+
+pub fn Standing.refuse_if_stale(self) {
+  if @status() is :stale { fail stale_error() }
 }
 
 // A preview or an impact says which revision it's of just when an approval has to give that.
@@ -149,16 +163,23 @@ pub fn listing(_: SignedIn<Text>) -> sql.Rows<Listing> { Listing.rows().read_onl
 
 pub fn proposals(_: SignedIn<Text>) -> sql.Rows<Proposal> { Proposal.rows().read_only() }
 
-// Returns those of these proposals whose author is disabled. A checked statement can't read that.
-pub fn by_disabled_authors(edit tx: Tx, _: SignedIn<Text>, ids: [Int]) -> List<Int> {
-  tx.all<Int>(db.unchecked("""
-    select proposal.id from proposal join st_member author on author.id = proposal.author_id
-    where proposal.id = any({ids}) and author.disabled
+data FoundStanding is Row { id: Int, standing: Standing }
+
+// Returns the standing of each of these proposals that exists, by its id. The statement is
+// unchecked because no other kind can read whether an account is disabled.
+pub fn standings(edit tx: Tx, _: SignedIn<Text>, ids: [Int]) -> Map<Int, Standing> {
+  found = tx.all<FoundStanding>(db.unchecked("""
+    select proposal.id, approver_id, base_version,
+      (select version from current_set) as current_version, author.disabled as author_is_disabled
+    from proposal join st_member author on author.id = proposal.author_id
+    where proposal.id = any({ids})
     """))
+  Map.of(found, proposal => (proposal.id, proposal.standing))
 }
 
-pub fn author_is_disabled(edit tx: Tx, engineer: SignedIn<Text>, id: Int) -> Bool {
-  by_disabled_authors(edit tx, engineer, [id]).has(id)
+// Fails with 404 if there's no such proposal.
+pub fn standing_of(edit tx: Tx, engineer: SignedIn<Text>, id: Int) -> Standing {
+  error.found(standings(edit tx, engineer, [id]).get(id))
 }
 
 // The highest role among the other accounts, disabled or not, or 0 if there are none. The library
@@ -174,6 +195,16 @@ pub fn highest_other_role(edit tx: Tx, added: NewMember) -> Int {
 // The current set and the list of services, locked together with one proposal or none.
 // `author_is_disabled` is about that proposal's author, and is only read.
 pub data Desk { current: Current, listing: Listing, proposal: Proposal?, author_is_disabled: Bool }
+
+// A write goes by the rows that it has locked.
+fn Desk.standing_of(self, proposal: Proposal) -> Standing {
+  Standing {
+    approver_id: proposal.approver_id,
+    base_version: proposal.base_version,
+    current_version: @current.version,
+    author_is_disabled: @author_is_disabled,
+  }
+}
 
 // Replaces the list that has this version, and returns the next version.
 pub fn replace_services(
@@ -275,20 +306,23 @@ fn Desk.correct(edit self, author_id: Str, title: Str, wanted: [Change]) {
 
   claim @current == old @current and @listing == old @listing
 
-  edit proposal = @proposal else fail error.not_found()
-  status =
-    status_of(proposal.approver_id, proposal.base_version, @current.version, @author_is_disabled)
-  if status is :approved { fail already_approved_error() }
-  if proposal.author_id != author_id {
-    fail error.new(403, "Only its author can correct a proposal.", code: "not_author")
-  }
-
-  if status is :stale { fail stale_error() }
-
+  @check_corrector(author_id)
+  edit proposal = @proposal else panic("it was just checked")
   proposal.after = AsText(outcome_of(proposal.before.value, wanted))
   proposal.title = title
   proposal.changes = AsText(ChangeList(copy wanted))
   proposal.revision += 1
+}
+
+fn Desk.check_corrector(self, corrector_id: Str) {
+  proposal = @proposal else fail error.not_found()
+  standing = @standing_of(proposal)
+  if standing.status() is :approved { fail already_approved_error() }
+  if proposal.author_id != corrector_id {
+    fail error.new(403, "Only its author can correct a proposal.", code: "not_author")
+  }
+
+  standing.refuse_if_stale()
 }
 
 // What an approver may add. `revision` and `services_version` are those of the proposal and the
@@ -372,12 +406,7 @@ fn Desk.approve(edit self, approver_id: Str, terms: Terms, now: Moment) {
   // A proposal's status says how a second engineer's approval ends. The database sees to it that
   // the set never changes without its version.
   claim if old @proposal is some(waiting) and waiting.author_id != approver_id {
-    match status_of(
-      waiting.approver_id,
-      waiting.base_version,
-      (old @current).version,
-      old @author_is_disabled,
-    ) {
+    match (old self).standing_of(waiting).status() {
       :open => waiting.before != (old @current).candidate_set
         or if not terms.fit(waiting, old @listing) {
           fails error.Error { code: "services_changed", .. }
@@ -417,8 +446,7 @@ fn Desk.approve(edit self, approver_id: Str, terms: Terms, now: Moment) {
 
 fn Desk.check_approver(self, approver_id: Str) {
   proposal = @proposal else fail error.not_found()
-  status =
-    status_of(proposal.approver_id, proposal.base_version, @current.version, @author_is_disabled)
+  status = @standing_of(proposal).status()
   if status is :approved { fail already_approved_error() }
   if proposal.author_id == approver_id {
     fail error.new(403, "Another engineer has to approve your proposal.", code: "own_proposal")
@@ -440,7 +468,8 @@ fn update(
     current: Current { version: 0, candidate_set: AsText(CandidateSet.empty()) },
     listing: Listing {},
     proposal: none,
-    author_is_disabled: id is some(wanted) and author_is_disabled(edit tx, caller, wanted),
+    author_is_disabled: id is some(wanted)
+      and standings(edit tx, caller, [wanted]).any((_, standing) => standing.author_is_disabled),
   }
 
   (_, saved) = db_group.update_several(

@@ -7,7 +7,7 @@ import server/db
 import server/http { Request, SignedIn }
 import server/sheets
 import server/verbs { Verbs }
-import ./desk
+import ./desk { Standing }
 import ./ipv4 { Address, Group, Range }
 import ./move_sheet
 import ./moves { Limits, Move }
@@ -24,24 +24,23 @@ pub fn add_routes(edit router: http.Router<Text>) {
   })
 }
 
+// A preview leaves the rest of the proposal's row unread, since that can be large.
 data Comparison is Row {
   revision: Int,
   base_version: Int,
-  current_version: Int,
-  author_is_disabled: Bool,
-  approver_id: Text?,
   before: AsText<CandidateSet>,
   after: AsText<CandidateSet>,
 }
 
-fn load(engineer: SignedIn<Text>, id: Int) -> Comparison {
-  db.snapshot(tx => {
-    author_is_disabled = desk.author_is_disabled(edit tx, engineer, id)
-    error.found(tx.one<Comparison>("""
-      select base_version, (select version from {desk.current(engineer)}) as current_version,
-        {author_is_disabled} as author_is_disabled, revision, approver_id, before, after
-      from {desk.proposals(engineer)} where id = {id}
-      """))
+// Both of these are read at the same moment.
+data Loaded { comparison: Comparison, standing: Standing }
+
+fn load(engineer: SignedIn<Text>, id: Int) -> Loaded {
+  db.snapshot(tx => Loaded {
+    comparison: error.found(tx.one<Comparison>("""
+      select revision, base_version, before, after from {desk.proposals(engineer)} where id = {id}
+      """)),
+    standing: desk.standing_of(edit tx, engineer, id),
   })
 }
 
@@ -114,9 +113,10 @@ fn preview(engineer: SignedIn<Text>, request: Request, id: Int, wanted: Wanted) 
   spec start = wanted.from?.bits else wanted.groups.first
   claim if succeeds {
     any load(_, loaded_id) returned loaded {
-      loaded_id == id and result.is_of(loaded) and any page: moves.Page {
+      compared = loaded.comparison
+      loaded_id == id and result.is_of(compared) and any page: moves.Page {
         result.shows(page)
-          and page.is_exact(loaded.before.value, loaded.after.value, start, wanted.groups.last)
+          and page.is_exact(compared.before.value, compared.after.value, start, wanted.groups.last)
       }
     }
   }
@@ -125,15 +125,10 @@ fn preview(engineer: SignedIn<Text>, request: Request, id: Int, wanted: Wanted) 
   claim (load called) == (wanted.groups.first <= start <= wanted.groups.last)
 
   first = error.check_field("from", wanted.first_group(), "must be one of the groups asked for")
-  comparison = load(engineer, id)
+  comparison = load(engineer, id).comparison
   page = request.compute(() => comparison.page(first, wanted.groups.last, wanted.limit))
   prove any Comparison.page(_, _, _, _) returned found { found == page }
   Preview.of(comparison, page)
-}
-
-// Its moves never happened, and never can.
-spec fn Comparison.is_stale(self) -> Bool {
-  @approver_id is none and (@base_version != @current_version or @author_is_disabled)
 }
 
 data Within is http.Query { groups: Range = ipv4.all_groups }
@@ -149,14 +144,16 @@ fn download(
 ) {
   // The file is this proposal's, for the groups that were asked for.
   claim before send_file(_, _, comparison, groups) {
-    groups == within.groups and load(_, id) returned comparison
+    groups == within.groups and any load(_, loaded_id) returned loaded {
+      loaded_id == id and loaded.comparison == comparison
+    }
   }
 
   // It's named for this proposal and those groups.
   claim before http.Stream.send_with(_, response, _) {
     any sheets.download(named, _) returned file {
       identical(file, response) and any load(_, _) returned loaded {
-        named == move_sheet.file_name(id, loaded.revision, within.groups)
+        named == move_sheet.file_name(id, loaded.comparison.revision, within.groups)
       }
     }
   }
@@ -164,19 +161,21 @@ fn download(
   // Its name says which revision it holds.
   claim before sheets.download(named, _) {
     any load(_, _) returned loaded {
-      named.starts_with(move_sheet.stem_of(id, loaded.revision) + "-moves")
+      named.starts_with(move_sheet.stem_of(id, loaded.comparison.revision) + "-moves")
     }
   }
 
   // It's begun exactly if the proposal is approved or open. Any other is refused as stale.
   claim load.calls.size <= 1
   claim before http.Stream.send_with(_, _, _) {
-    any load(_, _) returned proposal { not proposal.is_stale() }
+    any load(_, _) returned loaded { not loaded.standing.is_stale() }
   }
 
-  claim after load(_, _) returned proposal { proposal.is_stale() or http.Stream.send_with called }
+  claim after load(_, _) returned loaded {
+    loaded.standing.is_stale() or http.Stream.send_with called
+  }
 
-  claim if any load(_, _) returned proposal { proposal.is_stale() } {
+  claim if any load(_, _) returned loaded { loaded.standing.is_stale() } {
     fails error.Error { status: 409, code: "stale", .. }
   }
 
@@ -186,17 +185,14 @@ fn download(
 
   // It's only read here, so a download that's under way outlasts a correction or an approval.
   loaded = load(engineer, id)
-  status = desk.status_of(
-    loaded.approver_id, loaded.base_version, loaded.current_version, loaded.author_is_disabled,
-  )
-  if status is :stale { fail desk.stale_error() }
+  loaded.standing.refuse_if_stale()
 
-  name = move_sheet.file_name(id, loaded.revision, within.groups)
+  name = move_sheet.file_name(id, loaded.comparison.revision, within.groups)
   out.send_with(sheets.download(name, csv.Writer.for_programs(',')), to => {
     // The response only ends well if the file was sent whole, and just once.
     claim if succeeds { send_file returned _ and send_file.calls.size == 1 }
 
-    send_file(edit to, request, loaded, within.groups)
+    send_file(edit to, request, loaded.comparison, within.groups)
   })
 }
 

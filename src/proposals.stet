@@ -84,8 +84,6 @@ data Summary is Row {
   author: Text,
   drafted_at: Moment,
   base_version: Int,
-  current_version: Int,
-  approver_id: Text?,
   approver: Text?,
   approved_at: Moment?,
 }
@@ -102,7 +100,7 @@ data ShownSummary is Json {
   approved_at: Moment?,
 }
 
-fn ShownSummary.of(summary: Summary, author_is_disabled: Bool) -> ShownSummary {
+fn ShownSummary.of(summary: Summary, status: Status) -> ShownSummary {
   ShownSummary {
     id: summary.id,
     revision: summary.revision,
@@ -110,9 +108,7 @@ fn ShownSummary.of(summary: Summary, author_is_disabled: Bool) -> ShownSummary {
     author: summary.author,
     drafted_at: summary.drafted_at,
     base_version: summary.base_version,
-    status: desk.status_of(
-      summary.approver_id, summary.base_version, summary.current_version, author_is_disabled,
-    ),
+    status,
     approver: summary.approver,
     approved_at: summary.approved_at,
   }
@@ -121,8 +117,7 @@ fn ShownSummary.of(summary: Summary, author_is_disabled: Bool) -> ShownSummary {
 fn summaries(engineer: SignedIn<Text>) -> sql.Rows<Summary> {
   """
     select proposal.id, revision, title, author.name as author, drafted_at, base_version,
-      (select version from {desk.current(engineer)}) as current_version,
-      approver_id, approver.name as approver, approved_at
+      approver.name as approver, approved_at
     from {desk.proposals(engineer)}
     join {members_sql.member_names()} author on author.id = proposal.author_id
     left join {members_sql.member_names()} approver on approver.id = proposal.approver_id
@@ -131,8 +126,12 @@ fn summaries(engineer: SignedIn<Text>) -> sql.Rows<Summary> {
 
 fn list(engineer: SignedIn<Text>, edit tx: Tx, paging: owned.Wanted<100>) -> Page<ShownSummary> {
   page = tx.page<Summary>(summaries(engineer), "id desc", paging.page())
-  by_disabled = desk.by_disabled_authors(edit tx, engineer, page.items.map(summary => summary.id))
-  items = page.items.map(summary => ShownSummary.of(summary, by_disabled.has(summary.id)))
+  standings = desk.standings(edit tx, engineer, page.items.map(summary => summary.id))
+  items = page.items.map(summary => {
+    standing = standings.get(summary.id) else panic("both were read from one snapshot")
+    ShownSummary.of(summary, standing.status())
+  })
+
   Page { items, next: page.next }
 }
 
@@ -152,6 +151,6 @@ fn show(engineer: SignedIn<Text>, edit tx: Tx, id: Int) -> Detail {
       case when approver_id is not null then accepted_outage end as accepted_outage
     from {desk.proposals(engineer)} where id = {id}
     """))
-  shown = ShownSummary.of(summary, desk.author_is_disabled(edit tx, engineer, id))
+  shown = ShownSummary.of(summary, desk.standing_of(edit tx, engineer, id).status())
   Detail { summary: format.Flat(shown), contents: format.Flat(contents) }
 }

@@ -9,7 +9,7 @@ import server/members_sql
 import server/row
 import server/sheets
 import server/verbs { Verbs }
-import ./desk { Listing, Proposal }
+import ./desk { Listing, Proposal, Standing }
 import ./impact { Report, Survey }
 import ./move_sheet
 import ./previews
@@ -25,20 +25,14 @@ pub fn add_routes(edit router: http.Router<Text>) {
 }
 
 // All of these are read at the same moment.
-data Loaded {
-  proposal: Proposal,
-  author_is_disabled: Bool,
-  current_version: Int,
-  current_listing: Listing,
-}
+data Loaded { proposal: Proposal, standing: Standing, current_listing: Listing }
 
 fn load(engineer: SignedIn<Text>, id: Int) -> Loaded {
   db.snapshot(tx => Loaded {
     proposal: error.found(
       tx.one<Proposal>("select * from {desk.proposals(engineer)} where id = {id}")
     ),
-    author_is_disabled: desk.author_is_disabled(edit tx, engineer, id),
-    current_version: row.required(tx.one<Int>("select version from {desk.current(engineer)}")),
+    standing: desk.standing_of(edit tx, engineer, id),
     current_listing: row.required(tx.one<Listing>("select * from {desk.listing(engineer)}")),
   })
 }
@@ -147,11 +141,7 @@ fn download(engineer: SignedIn<Text>, edit out: http.Stream, request: Request, i
   }
 
   claim before http.Stream.send_with(_, _, _) {
-    any load(_, _) returned loaded {
-      loaded.proposal.approver_id is not none
-        or (loaded.proposal.base_version == loaded.current_version
-          and not loaded.author_is_disabled)
-    }
+    any load(_, _) returned loaded { not loaded.standing.is_stale() }
   }
 
   // Its name says which revision it holds.
@@ -170,16 +160,12 @@ fn download(engineer: SignedIn<Text>, edit out: http.Stream, request: Request, i
 
   // Everything is read here, so a download that's under way outlasts any later write.
   loaded = load(engineer, id)
-  proposal = loaded.proposal
-  status = desk.status_of(
-    proposal.approver_id, proposal.base_version, loaded.current_version, loaded.author_is_disabled,
-  )
-  if status is :stale { fail desk.stale_error() }
+  loaded.standing.refuse_if_stale()
 
   survey = request.compute(() => loaded.survey())
   prove any Loaded.survey(_) returned found { found == survey and loaded.has_survey(found) }
   prove loaded.has_survey(survey)
-  name = move_sheet.impact_file_name(id, proposal.revision)
+  name = move_sheet.impact_file_name(id, loaded.proposal.revision)
   file = sheets.download(name, csv.Writer.for_programs(','))
   out.send_with(file, to => send_file(edit to, survey))
 }
