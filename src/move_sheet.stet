@@ -1,26 +1,17 @@
 // Names a CSV file of moves, and writes its rows.
 import csv
+import ./downloads
 import ./impact { Line }
 import ./ipv4 { Address, Group, Range, dotted }
 import ./moves { Move }
 
-// The name of each of a revision's files begins with this.
-pub spec fn stem_of(id: Int, revision: Int) -> [u8] {
-  first = "proposal-" + signed_decimal(id)
-  if revision == 1 { first } else { first + "-revision-" + signed_decimal(revision) }
-}
-
-fn stem(id: Int, revision: Int) -> Text {
-  if revision == 1 { "proposal-{id}" } else { "proposal-{id}-revision-{revision}" }
-}
-
 // The name says so if any group is left out, since the rows alone would read as all that moves.
 pub fn file_name(id: Int, revision: Int, groups: Range) -> Text {
   spec is_whole = every group: Group { groups.has(group) }
-  claim (result == stem_of(id, revision) + "-moves.csv") == is_whole
+  claim (result == downloads.stem_of(id, revision) + "-moves.csv") == is_whole
   claim (result == "proposal-{id}-moves.csv") == (is_whole and revision == 1)
 
-  start = stem(id, revision)
+  start = downloads.stem(id, revision)
   if groups == ipv4.all_groups { return "{start}-moves.csv" }
   "{start}-moves-only-{Address { bits: groups.first }}_{groups.prefix_length()}.csv"
 }
@@ -69,7 +60,9 @@ fn cell(address: Address?) -> Text {
 
 // ## A file of the services' moves
 
-pub fn impact_file_name(id: Int, revision: Int) -> Text { "{stem(id, revision)}-impact.csv" }
+pub fn impact_file_name(id: Int, revision: Int) -> Text {
+  "{downloads.stem(id, revision)}-impact.csv"
+}
 
 pub const impact_header: Str = "service,owner,first_group,last_group,old_rp,new_rp\r\n"
 

@@ -8,6 +8,7 @@ import server/http { Request, SignedIn }
 import server/sheets
 import server/verbs { Verbs }
 import ./desk { Standing }
+import ./downloads
 import ./ipv4 { Address, Group, Range }
 import ./move_sheet
 import ./moves { Limits, Move }
@@ -161,7 +162,7 @@ fn download(
   // Its name says which revision it holds.
   claim before sheets.download(named, _) {
     any load(_, _) returned loaded {
-      named.starts_with(move_sheet.stem_of(id, loaded.comparison.revision) + "-moves")
+      named.starts_with(downloads.stem_of(id, loaded.comparison.revision) + "-moves")
     }
   }
 
@@ -262,16 +263,6 @@ fn send_page(
     page.next == next and rows == move_sheet.spelled(page.moves)
   }
 
-  // This check's query also restarts the stream's CPU limit, which would otherwise stop a long
-  // search that finds nothing to send.
-  add_if_signed_in(edit to, rows)
+  downloads.add_if_signed_in(edit to, rows)
   next
-}
-
-pub fn add_if_signed_in(edit to: http.BodyWriter, rows: Str) {
-  match to.still_signed_in() {
-    :yes => to.add(rows)
-    :no => fail error.new(401)
-    :unknown => fail error.unavailable()
-  }
 }

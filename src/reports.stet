@@ -10,9 +10,9 @@ import server/row
 import server/sheets
 import server/verbs { Verbs }
 import ./desk { Listing, Proposal, Standing }
+import ./downloads
 import ./impact { Report, Survey }
 import ./move_sheet
-import ./previews
 
 pub fn add_routes(edit router: http.Router<Text>) {
   // An impact changes nothing.
@@ -149,7 +149,7 @@ fn download(engineer: SignedIn<Text>, edit out: http.Stream, request: Request, i
   claim before http.Stream.send_with(_, response, _) {
     any sheets.download(named, _) returned file {
       identical(file, response) and any load(_, _) returned loaded {
-        named == move_sheet.stem_of(id, loaded.proposal.revision) + "-impact.csv"
+        named == downloads.stem_of(id, loaded.proposal.revision) + "-impact.csv"
       }
     }
   }
@@ -179,6 +179,6 @@ fn send_file(edit to: http.BodyWriter, survey: Survey) {
   lines = survey.lines()
   to.add(move_sheet.impact_header)
   for page in lines.chunks(rows_per_page) {
-    previews.add_if_signed_in(edit to, move_sheet.impact_rows(page))
+    downloads.add_if_signed_in(edit to, move_sheet.impact_rows(page))
   }
 }
