@@ -1,7 +1,6 @@
-// Names a CSV file of moves, and writes its rows.
+// Names moves.csv, and writes its rows.
 import csv
 import ./downloads
-import ./impact { Line }
 import ./ipv4 { Address, Group, Range, dotted }
 import ./moves { Move }
 
@@ -39,8 +38,7 @@ pub fn rows(found: [Move]) -> Text {
       and sheet.separator_byte() == ','
       and sheet.row_ending() == :crlf
 
-    (first, last) = (Address { bits: move.first }, Address { bits: move.last })
-    cells = [cell(first), cell(last), cell(move.old_rp), cell(move.new_rp)]
+    cells = move_cells(move)
     prove csv.format_row(cells, 4, ',') + "\r\n" == row_of(move) by {
       unfold csv.format_row(cells, 4, ',') 5
     }
@@ -51,35 +49,14 @@ pub fn rows(found: [Move]) -> Text {
   sheet.take_text()
 }
 
+pub fn move_cells(move: Move) -> [Text; 4] {
+  (first, last) = (Address { bits: move.first }, Address { bits: move.last })
+  [cell(first), cell(last), cell(move.old_rp), cell(move.new_rp)]
+}
+
 fn cell(address: Address?) -> Text {
   claim result == cell_of(address) and not csv.needs_quotes(result, false, ',')
 
   known = address else return "none"
   "{known}"
-}
-
-// ## A file of the services' moves
-
-pub fn impact_file_name(id: Int, revision: Int) -> Text {
-  "{downloads.stem(id, revision)}-impact.csv"
-}
-
-pub const impact_header: Str = "service,owner,first_group,last_group,old_rp,new_rp\r\n"
-
-pub fn impact_rows(lines: [Line]) -> Text {
-  var sheet = csv.Writer.for_programs(',')
-  for line in lines {
-    move = line.move
-    (first, last) = (Address { bits: move.first }, Address { bits: move.last })
-    sheet.write_row([
-      copy line.name,
-      copy line.owner,
-      cell(first),
-      cell(last),
-      cell(move.old_rp),
-      cell(move.new_rp),
-    ])
-  }
-
-  sheet.take_text()
 }

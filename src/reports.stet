@@ -12,7 +12,7 @@ import server/verbs { Verbs }
 import ./desk { Listing, Proposal, Standing }
 import ./downloads
 import ./impact { Report, Survey }
-import ./move_sheet
+import ./impact_sheet
 
 pub fn add_routes(edit router: http.Router<Text>) {
   // An impact changes nothing.
@@ -165,7 +165,7 @@ fn download(engineer: SignedIn<Text>, edit out: http.Stream, request: Request, i
   survey = request.compute(() => loaded.survey())
   prove any Loaded.survey(_) returned found { found == survey and loaded.has_survey(found) }
   prove loaded.has_survey(survey)
-  name = move_sheet.impact_file_name(id, loaded.proposal.revision)
+  name = impact_sheet.file_name(id, loaded.proposal.revision)
   file = sheets.download(name, csv.Writer.for_programs(','))
   out.send_with(file, to => send_file(edit to, survey))
 }
@@ -173,12 +173,12 @@ fn download(engineer: SignedIn<Text>, edit out: http.Stream, request: Request, i
 fn send_file(edit to: http.BodyWriter, survey: Survey) {
   // No moves are sent to someone who has lost their session since the download began.
   claim before http.BodyWriter.add(_, sent) {
-    sent == move_sheet.impact_header or last http.BodyWriter.still_signed_in returned :yes
+    sent == impact_sheet.header or last http.BodyWriter.still_signed_in returned :yes
   }
 
   lines = survey.lines()
-  to.add(move_sheet.impact_header)
+  to.add(impact_sheet.header)
   for page in lines.chunks(rows_per_page) {
-    downloads.add_if_signed_in(edit to, move_sheet.impact_rows(page))
+    downloads.add_if_signed_in(edit to, impact_sheet.rows(page))
   }
 }

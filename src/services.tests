@@ -1,5 +1,5 @@
 import ./impact
-import ./move_sheet
+import ./impact_sheet
 import ./samples { candidate, service, set_of }
 
 test "a label has 1 to 100 characters, and can't be taken for a formula" {
@@ -47,7 +47,7 @@ test "a list is refused just if its file, split on semicolons, would have a form
 ) {
   listed = [service(label_of(name), ["239.0.0.1"], label_of(owner))]
   surveyed = impact.survey(set_of([]), set_of([candidate("10.0.0.1", 1)]), listed)
-  row = move_sheet.impact_rows(surveyed.lines()).replace("\"", "")
+  row = impact_sheet.rows(surveyed.lines()).replace("\"", "")
   has_formula = row.split(';').any(cell => cell.trim().get(0) is some('=' | '+' | '-' | '@'))
   expect (bad_field(listed) is not none) == has_formula
 }
