@@ -11,6 +11,7 @@ import server/row
 import server/tables
 import ./changes { Change }
 import ./impact
+import ./refusals
 import ./selection { CandidateSet }
 import ./services { Service }
 
@@ -100,7 +101,7 @@ pub fn Standing.status(self) -> Status {
 }
 
 pub fn Standing.refuse_if_stale(self) {
-  if @status() is :stale { fail stale_error() }
+  if @status() is :stale { fail refusals.stale() }
 }
 
 // A preview or an impact says which revision it's of just when an approval has to give that.
@@ -108,46 +109,6 @@ pub fn revision_to_give(revision: Int) -> Int? {
   claim (result else 1) == revision
 
   if revision == 1 { none } else { revision }
-}
-
-fn already_approved_error() -> error.Error {
-  error.conflict("This proposal has already been approved.", code: "already_approved")
-}
-
-pub fn stale_error() -> error.Error {
-  error.conflict(
-    "The candidate set has changed since this proposal was drafted, or its author has been disabled. Draft it again.",
-    code: "stale",
-  )
-}
-
-fn services_changed_error() -> error.Error {
-  error.conflict("The list of services has changed. Read it again.", code: "services_changed")
-}
-
-// It doesn't give the version, which an approver should only get along with the list or an impact.
-fn unreviewed_list_error() -> error.Error {
-  error.conflict(
-    "The list of services has changed. Review it, and send its version as services_version in the body.",
-    code: "services_changed",
-  )
-}
-
-// It doesn't give the revision, which an approver should only get along with what it does.
-fn proposal_changed_error() -> error.Error {
-  error.conflict(
-    "A corrected proposal is only approved with its current revision. Review it, and send that.",
-    code: "proposal_changed",
-  )
-}
-
-// The name is kept apart from the message, which is logged. `main.errors` puts it in the reply.
-fn outage_error(service: Str) -> error.Error {
-  error.with_sentence(
-    error.conflict("A service would lose its last RP.", code: "outage"),
-    `{service} would have groups with no RP. To approve anyway, name it in accept_outage.`,
-    [("service", copy service)],
-  )
 }
 
 // ## Reading
@@ -227,7 +188,7 @@ fn Desk.replace_services(edit self, author_id: Str, version: Int, wanted: [Servi
   claim @current == old @current
 
   services.check(wanted)
-  if version != @listing.services_version { fail services_changed_error() }
+  if version != @listing.services_version { fail refusals.services_changed() }
 
   @listing = Listing {
     services_version: version + 1,
@@ -317,11 +278,8 @@ fn Desk.correct(edit self, author_id: Str, title: Str, wanted: [Change]) {
 fn Desk.check_corrector(self, corrector_id: Str) {
   proposal = @proposal else fail error.not_found()
   standing = @standing_of(proposal)
-  if standing.status() is :approved { fail already_approved_error() }
-  if proposal.author_id != corrector_id {
-    fail error.new(403, "Only its author can correct a proposal.", code: "not_author")
-  }
-
+  if standing.status() is :approved { fail refusals.already_approved() }
+  if proposal.author_id != corrector_id { fail refusals.not_author() }
   standing.refuse_if_stale()
 }
 
@@ -425,15 +383,15 @@ fn Desk.approve(edit self, approver_id: Str, terms: Terms, now: Moment) {
   @check_approver(approver_id)
   edit proposal = @proposal else panic("it was just checked")
   reviewed_version = terms.services_version else proposal.services_version_at_draft
-  if reviewed_version != @listing.services_version { fail unreviewed_list_error() }
+  if reviewed_version != @listing.services_version { fail refusals.unreviewed_list() }
 
   outage = impact.outage(proposal.before.value, proposal.after.value, @listing.services.value.value)
   accepted = Set.of(terms.accept_outage)
   if outage.first_where(name => not accepted.has(name)) is some(missing) {
-    fail outage_error(missing)
+    fail refusals.outage(missing)
   }
 
-  if (terms.revision else 1) != proposal.revision { fail proposal_changed_error() }
+  if (terms.revision else 1) != proposal.revision { fail refusals.proposal_changed() }
 
   proposal.approver_id = approver_id
   proposal.approved_at = now
@@ -447,12 +405,9 @@ fn Desk.approve(edit self, approver_id: Str, terms: Terms, now: Moment) {
 fn Desk.check_approver(self, approver_id: Str) {
   proposal = @proposal else fail error.not_found()
   status = @standing_of(proposal).status()
-  if status is :approved { fail already_approved_error() }
-  if proposal.author_id == approver_id {
-    fail error.new(403, "Another engineer has to approve your proposal.", code: "own_proposal")
-  }
-
-  if status is :stale or proposal.before != @current.candidate_set { fail stale_error() }
+  if status is :approved { fail refusals.already_approved() }
+  if proposal.author_id == approver_id { fail refusals.own_proposal() }
+  if status is :stale or proposal.before != @current.candidate_set { fail refusals.stale() }
 }
 
 // Locks and loads the current set, the list of services and any proposal `id`, and saves what

@@ -3,8 +3,6 @@
 // rules that must always hold.
 
 import cores
-import error
-import json
 import settings
 import system
 import server/config
@@ -19,6 +17,7 @@ import ./desk
 import ./engineers
 import ./previews
 import ./proposals
+import ./refusals
 import ./reports
 import ./service_list
 
@@ -52,19 +51,6 @@ fn add_routes(edit router: http.Router<Text>) {
   router.health("/healthz", () => true)
 }
 
-// The usual errors, except that an outage's message has the service's name.
-fn errors(request: http.Request, failure: error.Error) -> http.Response {
-  if failure.code == "outage" and failure.sentence() is some((sentence, [(_, service)])) {
-    message = sentence.replace("\{service}", service)
-    return http.json(
-      failure.status,
-      json.object().put("error", message).put("code", failure.code).finish(),
-    )
-  }
-
-  http.json_errors(request, failure)
-}
-
 fn main() {
   system.private_file_modes()
   host = settings.host("HOST") else "127.0.0.1"
@@ -85,7 +71,7 @@ fn main() {
         port,
         http_config,
         request => members_sql.identify_caller(request, accounts),
-        errors,
+        refusals.reply,
         add_routes,
       )
     }

@@ -229,7 +229,8 @@ pub fn is_refused(reply: Reply, status: Int, code: Str) -> Bool {
 
 pub fn is_outage(reply: Reply, name: Str) -> Bool {
   is_refused(reply, 409, "outage")
-    and reply.text_at("error").starts_with("{name} would have groups with no RP.")
+    and reply.text_at("error")
+      == "{name} would have groups with no RP. To approve anyway, name it in accept_outage."
 }
 
 pub fn affected(name: Str, owner: Str, groups: Int, moved: Int, lost: Int) -> Text {
