@@ -104,11 +104,18 @@ pub fn Standing.refuse_if_stale(self) {
   if @status() is :stale { fail refusals.stale() }
 }
 
-// A preview or an impact says which revision it's of just when an approval has to give that.
-pub fn revision_to_give(revision: Int) -> Int? {
-  claim (result else 1) == revision
+// A preview and an impact both begin with these fields, which say what was compared. `revision` is
+// left out for the first, so it's shown just when an approval has to give it.
+pub data Basis is Json { base_version: Int, revision: Int? }
 
-  if revision == 1 { none } else { revision }
+pub spec fn Basis.is_of(self, base_version: Int, revision: Int) -> Bool {
+  @base_version == base_version and @revision == if revision == 1 { none } else { some(revision) }
+}
+
+pub fn Basis.of(base_version: Int, revision: Int) -> Basis {
+  claim result.is_of(base_version, revision)
+
+  Basis { base_version, revision: if revision == 1 { none } else { revision } }
 }
 
 // ## Reading

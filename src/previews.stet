@@ -1,13 +1,14 @@
 // The routes that show which groups a proposal moves.
 import csv
 import error
+import format
 import json { AsText, Json }
 import sql { Row }
 import server/db
 import server/http { Request, SignedIn }
 import server/sheets
 import server/verbs { Verbs }
-import ./desk { Standing }
+import ./desk { Basis, Standing }
 import ./downloads
 import ./ipv4 { Address, Group, Range }
 import ./move_sheet
@@ -80,8 +81,7 @@ fn Wanted.first_group(self) -> Group? {
   if @groups.has(group) { group } else { none }
 }
 
-// `revision` is left out or a number, and is never null.
-data Preview { base_version: Int, revision: Int??, moves: List<ShownMove>, next: Address? }
+data Preview { basis: format.Flat<Basis>, moves: List<ShownMove>, next: Address? }
 Preview is Json { writes_null = true }
 
 spec fn Preview.shows(self, page: moves.Page) -> Bool {
@@ -94,16 +94,14 @@ spec fn Preview.shows(self, page: moves.Page) -> Bool {
 }
 
 spec fn Preview.is_of(self, comparison: Comparison) -> Bool {
-  @base_version == comparison.base_version
-    and @revision == if comparison.revision == 1 { none } else { some(some(comparison.revision)) }
+  @basis.value.is_of(comparison.base_version, comparison.revision)
 }
 
 fn Preview.of(comparison: Comparison, page: moves.Page) -> Preview {
   claim result.is_of(comparison) and result.shows(page)
 
   Preview {
-    base_version: comparison.base_version,
-    revision: desk.revision_to_give(comparison.revision).map(revision => some(revision)),
+    basis: format.Flat(Basis.of(comparison.base_version, comparison.revision)),
     moves: page.moves.map(ShownMove.of),
     next: page.next.map(bits => Address { bits }),
   }

@@ -9,7 +9,7 @@ import server/members_sql
 import server/row
 import server/sheets
 import server/verbs { Verbs }
-import ./desk { Listing, Proposal, Standing }
+import ./desk { Basis, Listing, Proposal, Standing }
 import ./downloads
 import ./impact { Report, Survey }
 import ./impact_sheet
@@ -81,8 +81,7 @@ fn Loaded.count_unlisted_lost(self) -> Int {
 }
 
 data Impact is Json {
-  base_version: Int,
-  revision: Int?,
+  basis: format.Flat<Basis>,
   services_version: Int,
   changed_by: Text?,
   unlisted_lost: Int,
@@ -94,8 +93,7 @@ fn show(engineer: SignedIn<Text>, request: Request, id: Int) -> Impact {
   claim if succeeds {
     any load(_, loaded_id) returned loaded {
       loaded_id == id
-        and result.base_version == loaded.proposal.base_version
-        and (result.revision else 1) == loaded.proposal.revision
+        and result.basis.value.is_of(loaded.proposal.base_version, loaded.proposal.revision)
         and result.services_version == loaded.listing().services_version
         and result.unlisted_lost == loaded.unlisted_losses()
         and any surveyed: Survey {
@@ -117,8 +115,7 @@ fn show(engineer: SignedIn<Text>, request: Request, id: Int) -> Impact {
 
   listing = loaded.listing()
   Impact {
-    base_version: loaded.proposal.base_version,
-    revision: desk.revision_to_give(loaded.proposal.revision),
+    basis: format.Flat(Basis.of(loaded.proposal.base_version, loaded.proposal.revision)),
     services_version: listing.services_version,
     changed_by: name_of(listing.services_author_id),
     unlisted_lost,
