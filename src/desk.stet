@@ -131,6 +131,11 @@ pub fn listing(_: SignedIn<Text>) -> sql.Rows<Listing> { Listing.rows().read_onl
 
 pub fn proposals(_: SignedIn<Text>) -> sql.Rows<Proposal> { Proposal.rows().read_only() }
 
+// Fails with 404 if there's no such proposal.
+pub fn find_proposal(edit tx: Tx, engineer: SignedIn<Text>, id: Int) -> Proposal {
+  error.found(tx.one<Proposal>("select * from {proposals(engineer)} where id = {id}"))
+}
+
 data FoundStanding is Row { id: Int, standing: Standing }
 
 // Returns the standing of each of these proposals that exists, by its id. The statement is
@@ -164,13 +169,13 @@ pub fn highest_other_role(edit tx: Tx, added: NewMember) -> Int {
 // `author_is_disabled` is about that proposal's author, and is only read.
 pub data Desk { current: Current, listing: Listing, proposal: Proposal?, author_is_disabled: Bool }
 
-// A write goes by the rows that it has locked.
-fn Desk.standing_of(self, proposal: Proposal) -> Standing {
+// A write goes by the rows that it has locked, and not by a query.
+fn Proposal.standing(self, current_set: Current, author_is_disabled: Bool) -> Standing {
   Standing {
-    approver_id: proposal.approver_id,
-    base_version: proposal.base_version,
-    current_version: @current.version,
-    author_is_disabled: @author_is_disabled,
+    approver_id: @approver_id,
+    base_version: @base_version,
+    current_version: current_set.version,
+    author_is_disabled,
   }
 }
 
@@ -274,20 +279,16 @@ fn Desk.correct(edit self, author_id: Str, title: Str, wanted: [Change]) {
 
   claim @current == old @current and @listing == old @listing
 
-  @check_corrector(author_id)
-  edit proposal = @proposal else panic("it was just checked")
+  edit proposal = @proposal else fail error.not_found()
+  standing = proposal.standing(@current, @author_is_disabled)
+  if standing.status() is :approved { fail refusals.already_approved() }
+  if proposal.author_id != author_id { fail refusals.not_author() }
+  standing.refuse_if_stale()
+
   proposal.after = AsText(outcome_of(proposal.before.value, wanted))
   proposal.title = title
   proposal.changes = AsText(ChangeList(copy wanted))
   proposal.revision += 1
-}
-
-fn Desk.check_corrector(self, corrector_id: Str) {
-  proposal = @proposal else fail error.not_found()
-  standing = @standing_of(proposal)
-  if standing.status() is :approved { fail refusals.already_approved() }
-  if proposal.author_id != corrector_id { fail refusals.not_author() }
-  standing.refuse_if_stale()
 }
 
 // What an approver may add. `revision` and `services_version` are those of the proposal and the
@@ -338,9 +339,11 @@ fn lock_author(edit tx: Tx, id: Int) {
   )
 }
 
-// Fails if the approval would be refused whatever its terms, and changes nothing.
+// Fails if the approval would be refused whatever its terms.
 pub fn check_approver(edit tx: Tx, approver: SignedIn<Text>, id: Int) {
-  _ = update(edit tx, approver, id, (desk, who, _) => desk.check_approver(who))
+  proposal = find_proposal(edit tx, approver, id)
+  current_set = row.required(tx.one<Current>("select * from {current(approver)}"))
+  proposal.check_approver(approver.id, standing_of(edit tx, approver, id), current_set)
 }
 
 fn Desk.approve(edit self, approver_id: Str, terms: Terms, now: Moment) {
@@ -371,7 +374,7 @@ fn Desk.approve(edit self, approver_id: Str, terms: Terms, now: Moment) {
   // A proposal's status says how a second engineer's approval ends. The database sees to it that
   // the set never changes without its version.
   claim if old @proposal is some(waiting) and waiting.author_id != approver_id {
-    match (old self).standing_of(waiting).status() {
+    match waiting.standing(old @current, old @author_is_disabled).status() {
       :open => waiting.before != (old @current).candidate_set
         or if not terms.fit(waiting, old @listing) {
           fails error.Error { code: "services_changed", .. }
@@ -387,8 +390,9 @@ fn Desk.approve(edit self, approver_id: Str, terms: Terms, now: Moment) {
     }
   }
 
-  @check_approver(approver_id)
-  edit proposal = @proposal else panic("it was just checked")
+  edit proposal = @proposal else fail error.not_found()
+  proposal.check_approver(approver_id, proposal.standing(@current, @author_is_disabled), @current)
+
   reviewed_version = terms.services_version else proposal.services_version_at_draft
   if reviewed_version != @listing.services_version { fail refusals.unreviewed_list() }
 
@@ -409,12 +413,11 @@ fn Desk.approve(edit self, approver_id: Str, terms: Terms, now: Moment) {
   @current = Current { version: @current.version + 1, candidate_set: proposal.after }
 }
 
-fn Desk.check_approver(self, approver_id: Str) {
-  proposal = @proposal else fail error.not_found()
-  status = @standing_of(proposal).status()
-  if status is :approved { fail refusals.already_approved() }
-  if proposal.author_id == approver_id { fail refusals.own_proposal() }
-  if status is :stale or proposal.before != @current.candidate_set { fail refusals.stale() }
+fn Proposal.check_approver(self, approver_id: Str, standing: Standing, current_set: Current) {
+  if standing.status() is :approved { fail refusals.already_approved() }
+  if @author_id == approver_id { fail refusals.own_proposal() }
+  standing.refuse_if_stale()
+  if @before != current_set.candidate_set { fail refusals.stale() }
 }
 
 // Locks and loads the current set, the list of services and any proposal `id`, and saves what

@@ -29,9 +29,7 @@ data Loaded { proposal: Proposal, standing: Standing, current_listing: Listing }
 
 fn load(engineer: SignedIn<Text>, id: Int) -> Loaded {
   db.snapshot(tx => Loaded {
-    proposal: error.found(
-      tx.one<Proposal>("select * from {desk.proposals(engineer)} where id = {id}")
-    ),
+    proposal: desk.find_proposal(edit tx, engineer, id),
     standing: desk.standing_of(edit tx, engineer, id),
     current_listing: row.required(tx.one<Listing>("select * from {desk.listing(engineer)}")),
   })
