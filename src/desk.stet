@@ -55,10 +55,14 @@ pub data Proposal is Row {
   approver_id: Text? = none,
   approved_at: Moment? = none,
 
-  // These are empty until the approval. They're any revision and version that the approver gave,
-  // the list as it was then, and the names of its services that lost an RP.
+  // Any revision and version that the approver gave. The desk never reads these back. They're
+  // stored for Postgres's own checks, `approval_is_of_revision` and `approval_is_of_reviewed_list`,
+  // which hold an older copy of the server to the same rules.
   reviewed_revision: Int? = none,
   reviewed_services_version: Int? = none,
+
+  // These are empty until the approval. They're the list as it was then, and the names of its
+  // services that lost an RP.
   listing: Listing = Listing {},
   accepted_outage: AsText<List<Text>> = AsText([]),
 }
@@ -186,8 +190,7 @@ pub fn replace_services(
   version: Int,
   wanted: [Service],
 ) -> Int {
-  saved =
-    update(edit tx, author, none, (desk, who, _) => desk.replace_services(who, version, wanted))
+  saved = update(edit tx, author, none, :replace_services(version, wanted))
   saved.listing.services_version
 }
 
@@ -212,7 +215,7 @@ fn Desk.replace_services(edit self, author_id: Str, version: Int, wanted: [Servi
 // Returns the new proposal's id.
 pub fn draft(edit tx: Tx, author: SignedIn<Text>, title: Str, wanted: [Change]) -> Int {
   id = db_group.next_id(edit tx, "proposal (id)")
-  _ = update(edit tx, author, id, (desk, who, _) => desk.draft(who, title, wanted))
+  _ = update(edit tx, author, id, :draft(title, wanted))
   id
 }
 
@@ -249,7 +252,7 @@ fn outcome_of(before: CandidateSet, wanted: [Change]) -> CandidateSet {
 
 // Replaces the proposal's title and changes, and returns its new revision.
 pub fn correct(edit tx: Tx, author: SignedIn<Text>, id: Int, title: Str, wanted: [Change]) -> Int {
-  saved = update(edit tx, author, id, (desk, who, _) => desk.correct(who, title, wanted))
+  saved = update(edit tx, author, id, :correct(title, wanted))
   saved.proposal?.revision else panic("it was just corrected")
 }
 
@@ -322,8 +325,7 @@ spec fn Terms.accept(self, proposal: Proposal, listing: Listing) -> Bool {
 
 // Applies the proposal, and returns the new current set.
 pub fn approve(edit tx: Tx, approver: SignedIn<Text>, id: Int, terms: Terms) -> Current {
-  now = Clock.now()
-  saved = update(edit tx, approver, id, terms, (desk, who, given) => desk.approve(who, given, now))
+  saved = update(edit tx, approver, id, :approve(terms, Clock.now()))
   lock_author(edit tx, id)
   saved.current
 }
@@ -420,37 +422,47 @@ fn Proposal.check_approver(self, approver_id: Str, standing: Standing, current_s
   if @before != current_set.candidate_set { fail refusals.stale() }
 }
 
-// Locks and loads the current set, the list of services and any proposal `id`, and saves what
-// `change` does to them.
-fn update(
-  edit tx: Tx,
-  caller: SignedIn<Text>,
-  id: Int?,
-  terms: Terms = Terms {},
-  change: pure fn(edit Desk, Str, Terms) fails error.Error,
-) -> Desk {
-  unloaded = Desk {
-    current: Current { version: 0, candidate_set: AsText(CandidateSet.empty()) },
-    listing: Listing {},
-    proposal: none,
-    author_is_disabled: id is some(wanted)
-      and standings(edit tx, caller, [wanted]).any((_, standing) => standing.author_is_disabled),
-  }
+// Everything that can be done to the desk.
+type Write =
+  | replace_services(version: Int, wanted: [Service])
+  | draft(title: Str, wanted: [Change])
+  | correct(title: Str, wanted: [Change])
+  | approve(terms: read Terms, now: Moment)
 
+// Locks and loads the current set, the list of services and any proposal `id`, and saves what
+// `write` does to them.
+fn update(edit tx: Tx, caller: SignedIn<Text>, id: Int?, write: Write) -> Desk {
+  author_is_disabled = id is some(wanted)
+    and standings(edit tx, caller, [wanted]).any((_, standing) => standing.author_is_disabled)
   (_, saved) = db_group.update_several(
     edit tx,
-    unloaded,
+    Desk.without_rows(author_is_disabled),
     (desk, groups) => {
-      groups.add(db_group.key([]), edit desk.current, current_table, _ => true)
-      groups.add(db_group.key([]), edit desk.listing, listing_table, _ => true)
-      if id is some(proposal_id) {
-        groups.add(db_group.key(["{proposal_id}"]), edit desk.proposal, proposal_table, _ => true)
+      groups.add(db_group.key([]), edit desk.current, current_table, is_always_valid)
+      groups.add(db_group.key([]), edit desk.listing, listing_table, is_always_valid)
+      if id is some(key) {
+        groups.add(db_group.key(["{key}"]), edit desk.proposal, proposal_table, is_always_valid)
       }
     },
-    desk => keep_rules(edit desk, caller.id, terms, change),
+    desk => keep_rules(edit desk, caller.id, write),
   )
   saved
 }
+
+// db_group needs a value to load the rows into. It replaces this set and list or else fails, so no
+// write sees them.
+fn Desk.without_rows(author_is_disabled: Bool) -> Desk {
+  Desk {
+    current: Current { version: 0, candidate_set: AsText(CandidateSet.empty()) },
+    listing: Listing {},
+    proposal: none,
+    author_is_disabled,
+  }
+}
+
+// db_group asks for a test of each group by itself, to run before it's saved. The desk's rules span
+// the groups, and are proved of `keep_rules`, so there's nothing to test.
+fn is_always_valid<Group>(_: Group) -> Bool { true }
 
 fn current_table(edit stored: Current, edit group: db_group.Tables) {
   group.required_row("current_set", edit stored)
@@ -464,13 +476,8 @@ fn proposal_table(edit stored: Proposal?, edit group: db_group.Tables) {
   group.row("proposal (id)", edit stored)
 }
 
-// These claims are proved for every `change` that the program passes.
-fn keep_rules(
-  edit desk: Desk,
-  who: Str,
-  terms: Terms,
-  change: pure fn(edit Desk, Str, Terms) fails error.Error,
-) {
+// Makes a write. These claims hold for every kind, including any that's added later.
+fn keep_rules(edit desk: Desk, who: Str, write: Write) {
   // A new proposal is by whoever drafts it, is against the current set and list, and isn't yet
   // approved.
   claim if succeeds and (old desk).proposal is none and desk.proposal is some(drafted) {
@@ -498,8 +505,8 @@ fn keep_rules(
             ..was,
             approver_id: now.approver_id,
             approved_at: now.approved_at,
-            reviewed_revision: terms.revision,
-            reviewed_services_version: terms.services_version,
+            reviewed_revision: now.reviewed_revision,
+            reviewed_services_version: now.reviewed_services_version,
             listing: (old desk).listing,
             accepted_outage: now.accepted_outage,
           }
@@ -542,19 +549,28 @@ fn keep_rules(
 
   // Nobody approves a revision other than the one that they reviewed.
   claim if succeeds and is_approval(old desk, desk) and (old desk).proposal is some(was) {
-    terms.are_for(was)
+    write is :approve(terms, _) and terms.are_for(was)
+  }
+
+  // An approval records the revision and the version just as the approver gave them.
+  claim if succeeds and is_approval(old desk, desk) and desk.proposal is some(approved) {
+    write is :approve(terms, _)
+      and approved.reviewed_revision == terms.revision
+      and approved.reviewed_services_version == terms.services_version
   }
 
   // No approval goes by a list that was put after the draft, unless the approver gave its version.
   claim if succeeds and is_approval(old desk, desk) and desk.proposal is some(approved) {
     approved.listing.services_version == approved.services_version_at_draft
-      or terms.services_version == approved.listing.services_version
+      or (write is :approve(terms, _)
+        and terms.services_version == approved.listing.services_version)
   }
 
   // No approval takes the last RP from a group in use unless the approver named each of its
   // services, going by the list that's locked with it.
   claim if succeeds and is_approval(old desk, desk) and desk.proposal is some(approved) {
-    desk.listing == (old desk).listing
+    write is :approve(terms, _)
+      and desk.listing == (old desk).listing
       and terms.fit(approved, desk.listing)
       and every service in desk.listing.services.value.value {
         if impact.loses_rp(
@@ -580,7 +596,12 @@ fn keep_rules(
     }
   }
 
-  change(edit desk, who, terms)
+  match write {
+    :replace_services(version, wanted) => desk.replace_services(who, version, wanted)
+    :draft(title, wanted) => desk.draft(who, title, wanted)
+    :correct(title, wanted) => desk.correct(who, title, wanted)
+    :approve(terms, now) => desk.approve(who, terms, now)
+  }
 }
 
 spec fn is_correction(was: Desk, now: Desk) -> Bool {
