@@ -478,6 +478,8 @@ fn proposal_table(edit stored: Proposal?, edit group: db_group.Tables) {
 
 // Makes a write. These claims hold for every kind, including any that's added later.
 fn keep_rules(edit desk: Desk, who: Str, write: Write) {
+  // ### A proposal, from its draft to its end
+
   // A new proposal is by whoever drafts it, is against the current set and list, and isn't yet
   // approved.
   claim if succeeds and (old desk).proposal is none and desk.proposal is some(drafted) {
@@ -523,15 +525,22 @@ fn keep_rules(edit desk: Desk, who: Str, write: Write) {
         }
   }
 
+  // Only its author corrects a proposal, and only while it's open.
+  claim if succeeds and is_correction(old desk, desk) and (old desk).proposal is some(was) {
+    was.author_id == who and was.approver_id is none and was.base_version == desk.current.version
+  }
+
   // An approved proposal never changes.
   claim if succeeds and (old desk).proposal is some(was) and was.approver_id is not none {
     desk.proposal == was
   }
 
-  // Only its author corrects a proposal, and only while it's open.
-  claim if succeeds and is_correction(old desk, desk) and (old desk).proposal is some(was) {
-    was.author_id == who and was.approver_id is none and was.base_version == desk.current.version
+  // Once an engineer is disabled, no proposal of theirs is approved, or changed in any other way.
+  claim if succeeds and (old desk).author_is_disabled and (old desk).proposal is some(was) {
+    desk.proposal == was and desk.current == (old desk).current
   }
+
+  // ### An approval, in the order that it's checked
 
   // The set changes only by an approval, and an approval applies just what was previewed.
   claim if succeeds {
@@ -542,9 +551,25 @@ fn keep_rules(edit desk: Desk, who: Str, write: Write) {
     }
   }
 
-  // Once an engineer is disabled, no proposal of theirs is approved, or changed in any other way.
-  claim if succeeds and (old desk).author_is_disabled and (old desk).proposal is some(was) {
-    desk.proposal == was and desk.current == (old desk).current
+  // No approval goes by a list that was put after the draft, unless the approver gave its version.
+  claim if succeeds and is_approval(old desk, desk) and desk.proposal is some(approved) {
+    write is :approve(terms, _)
+      and desk.listing == (old desk).listing
+      and terms.fit(approved, desk.listing)
+  }
+
+  // No approval takes the last RP from a group in use unless the approver named each of its
+  // services, going by the list that's locked with it.
+  claim if succeeds and is_approval(old desk, desk) and desk.proposal is some(approved) {
+    write is :approve(terms, _) and every service in desk.listing.services.value.value {
+      if impact.loses_rp(
+        service,
+        (old desk).current.candidate_set.value,
+        desk.current.candidate_set.value,
+      ) {
+        terms.accept_outage.has(service.name) and approved.accepted_outage.value.has(service.name)
+      }
+    }
   }
 
   // Nobody approves a revision other than the one that they reviewed.
@@ -559,29 +584,7 @@ fn keep_rules(edit desk: Desk, who: Str, write: Write) {
       and approved.reviewed_services_version == terms.services_version
   }
 
-  // No approval goes by a list that was put after the draft, unless the approver gave its version.
-  claim if succeeds and is_approval(old desk, desk) and desk.proposal is some(approved) {
-    approved.listing.services_version == approved.services_version_at_draft
-      or (write is :approve(terms, _)
-        and terms.services_version == approved.listing.services_version)
-  }
-
-  // No approval takes the last RP from a group in use unless the approver named each of its
-  // services, going by the list that's locked with it.
-  claim if succeeds and is_approval(old desk, desk) and desk.proposal is some(approved) {
-    write is :approve(terms, _)
-      and desk.listing == (old desk).listing
-      and terms.fit(approved, desk.listing)
-      and every service in desk.listing.services.value.value {
-        if impact.loses_rp(
-          service,
-          (old desk).current.candidate_set.value,
-          desk.current.candidate_set.value,
-        ) {
-          terms.accept_outage.has(service.name) and approved.accepted_outage.value.has(service.name)
-        }
-      }
-  }
+  // ### The list of services
 
   // The list never changes without a new version, which says who made it.
   claim if succeeds and desk.listing != (old desk).listing {
