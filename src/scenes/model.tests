@@ -15,8 +15,9 @@ type Host = Int where 1 <= it <= 3
 type ListSize = Int where 0 <= it <= 2
 
 // A draft or a correction makes 10.0.0.`host` the only candidate, or leaves none. `age` counts back
-// from the newest proposal. A list has the first `size` of `model_services`. Replacing an account
-// disables it, and gives its engineer another.
+// from the newest proposal. A list has the first `size` of `model_services`, and an approval
+// `accepts` the outage of that many. Replacing an account disables it, and gives its engineer
+// another.
 type Action =
   | draft(by: Engineer, host: Host?)
   | correct(by: Engineer, age: u8, host: Host?)
@@ -45,6 +46,146 @@ data ModelList { version: Int = 0, author: Text = "", size: ListSize = 0 }
 
 fn ModelProposal.services_lost(self) -> ListSize {
   if @old_rp != "none" and @new_rp == "none" { @list.size } else { 0 }
+}
+
+data Account { name: Text, client: TestClient }
+
+data Model {
+  accounts: List<Account>,  // One for each Engineer.
+  proposals: List<ModelProposal> = [],
+  rp: Text = "none",
+  list: ModelList = ModelList {},
+}
+
+// ## Actions
+// Each is sent to the server and made in the model, which says what the reply has to be.
+
+fn Model.act(edit self, action: Action) {
+  match action {
+    :draft(by, host) => @draft(@accounts[Int(by)], model_rp(host))
+    :correct(by, age, host) => if @position_of(age) is some(at) {
+      @correct(@accounts[Int(by)], at, model_rp(host))
+    }
+    :approve(by, age, accepts, gives_revision, gives_version) => if @position_of(age) is some(at) {
+      @approve(@accounts[Int(by)], at, accepts, gives_revision, gives_version)
+    }
+    :put_list(by, size) => @put_list(@accounts[Int(by)], size)
+    :replace_account(engineer) => @replace_account(engineer)
+    :crash => {
+      kill()
+      start([])
+    }
+  }
+}
+
+fn Model.position_of(self, age: u8) -> Int? {
+  if @proposals.is_empty() { none } else { @proposals.size - 1 - Int(age) % @proposals.size }
+}
+
+fn model_rp(host: Host?) -> Text { host.map(number => "10.0.0.{number}") else "none" }
+
+fn model_changes(old_rp: Str, new_rp: Str) -> List<Text> {
+  var changes: List<Text> = [if new_rp == "none" { set_hash_mask(30) } else { add(new_rp, 1) }]
+  if old_rp != "none" { changes.insert(0, remove(old_rp)) }
+
+  changes
+}
+
+fn Model.draft(edit self, author: Account, new_rp: Str) {
+  path = draft(author.client, model_changes(@rp, new_rp))
+  @proposals.push(ModelProposal { author: author.name, old_rp: @rp, new_rp, path, list: @list })
+}
+
+fn Model.correct(edit self, corrector: Account, at: Int, new_rp: Str) {
+  edit chosen = @proposals[at]
+  reply = correct(corrector.client, chosen.path, model_changes(chosen.old_rp, new_rp))
+  if chosen.status == "approved" {
+    expect is_refused(reply, 409, "already_approved")
+  } else if chosen.author != corrector.name {
+    expect is_refused(reply, 403, "not_author")
+  } else if chosen.status == "stale" {
+    expect is_refused(reply, 409, "stale")
+  } else {
+    chosen.new_rp = new_rp
+    chosen.revision += 1
+    expect reply.status() == 200 and reply.int_at("id") == at + 1
+    expect reply.int_at("revision") == chosen.revision
+  }
+}
+
+fn Model.approve(
+  edit self,
+  approver: Account,
+  at: Int,
+  accepts: ListSize,
+  gives_revision: Bool,
+  gives_version: Bool,
+) {
+  chosen = @proposals[at]
+  terms = giving(
+    revision: if gives_revision { chosen.revision } else { none },
+    services_version: if gives_version { @list.version } else { none },
+    accept_outage: model_services[..accepts],
+  )
+  reply = approve(approver.client, chosen.path, terms)
+  if chosen.status == "approved" {
+    expect is_refused(reply, 409, "already_approved")
+  } else if chosen.author == approver.name {
+    expect is_refused(reply, 403, "own_proposal")
+  } else if chosen.status == "stale" {
+    expect is_refused(reply, 409, "stale")
+  } else if chosen.has_later_list and not gives_version {
+    expect is_refused(reply, 409, "services_changed")
+  } else if accepts < chosen.services_lost() {
+    expect is_outage(reply, model_services[accepts])
+  } else if chosen.revision > 1 and not gives_revision {
+    expect is_refused(reply, 409, "proposal_changed")
+  } else {
+    expect reply.status() == 200
+    @apply(at)
+  }
+}
+
+fn Model.apply(edit self, at: Int) {
+  @rp = @proposals[at].new_rp
+  for edit other in @proposals {
+    if other.status == "open" { other.status = "stale" }
+  }
+
+  @proposals[at].status = "approved"
+}
+
+fn Model.put_list(edit self, author: Account, size: ListSize) {
+  listed = model_services[..size].reversed().map(name => service(name, ["239.0.0.1"]))
+  expect put_services(author.client, @list.version, listed).status() == 200
+  @list = ModelList { version: @list.version + 1, author: author.name, size }
+  for edit proposal in @proposals {
+    if proposal.status != "approved" { proposal.list = @list }
+    proposal.has_later_list = true
+  }
+}
+
+fn Model.replace_account(edit self, engineer: Engineer) {
+  admin = signed_in("admin")
+  edit account = @accounts[Int(engineer)]
+  expect disable(admin, account.name).status() == 204
+  for edit proposal in @proposals {
+    if proposal.author == account.name and proposal.status != "approved" {
+      proposal.status = "stale"
+    }
+  }
+
+  account.name.add("2")
+  account.client = add_engineer(admin, account.name)
+}
+
+// ## What the server shows
+
+fn expect_candidates_shown(client: TestClient, model: Model) {
+  current = client.get("/candidates")
+  approvals = model.proposals.count(proposal => proposal.status == "approved")
+  expect current.int_at("version") == approvals
+  expect model.rp == "none" or current.text_at("candidate_set.candidates.0.address") == model.rp
 }
 
 fn expect_impact_shown(client: TestClient, id: Int, proposal: ModelProposal) {
@@ -110,6 +251,35 @@ fn expect_shown(client: TestClient, proposals: [ModelProposal], edit files: Map<
   }
 }
 
+// ## Comparisons
+
+fn compare_with_model(actions: [Action]) {
+  with_server(() => {
+    (ann, bo) = two_engineers()
+    accounts: List<Account> = [
+      Account { name: "ann", client: ann },
+      Account { name: "bo", client: bo },
+    ]
+    var model = Model { accounts }, files = Map<Text, Text>()
+    for action in actions {
+      model.act(action)
+      expect_candidates_shown(model.accounts[0].client, model)
+      expect_shown(model.accounts[1].client, model.proposals, edit files)
+    }
+  })
+}
+
+// Unless it's told otherwise, this approves the newest proposal with no terms.
+fn approval(
+  by: Engineer,
+  age: u8 = 0,
+  accepts: ListSize = 0,
+  gives_revision: Bool = false,
+  gives_version: Bool = false,
+) -> Action {
+  :approve(by, age, accepts, gives_revision, gives_version)
+}
+
 test "each proposal keeps its own moves, and its status says what an approval does" (
   actions: Actions,
 ) {
@@ -120,163 +290,48 @@ test "each proposal keeps its own moves, and its status says what an approval do
 // Few of the generated runs get as far as an outage.
 test "the model agrees about an outage whose list grows" {
   compare_with_model([
-    :draft(:ann, 1),
-    :approve(:bo, 0, 0, false, false),
-    :draft(:ann, none),
-    :put_list(:bo, 1),
-    :approve(:bo, 0, 0, false, true),
-    :put_list(:ann, 2),
-    :approve(:bo, 0, 1, false, true),
-    :approve(:bo, 0, 2, false, false),
-    :approve(:bo, 0, 2, false, true),
-    :put_list(:bo, 0),
+    :draft(by: :ann, host: 1),
+    approval(by: :bo),
+    :draft(by: :ann, host: none),
+    :put_list(by: :bo, size: 1),
+    approval(by: :bo, gives_version: true),
+    :put_list(by: :ann, size: 2),
+    approval(by: :bo, accepts: 1, gives_version: true),
+    approval(by: :bo, accepts: 2),
+    approval(by: :bo, accepts: 2, gives_version: true),
+    :put_list(by: :bo, size: 0),
     :crash,
   ])
 }
 
 test "the model agrees about a proposal that's corrected into an outage" {
   compare_with_model([
-    :draft(:ann, 1),
-    :draft(:bo, 2),
-    :approve(:bo, 1, 0, true, false),
-    :correct(:bo, 0, 3),
-    :put_list(:bo, 1),
-    :draft(:ann, 2),
-    :correct(:bo, 0, 3),
-    :correct(:ann, 0, none),
-    :approve(:bo, 0, 0, true, false),
-    :approve(:bo, 0, 1, false, false),
-    :approve(:bo, 0, 1, true, false),
-    :correct(:ann, 0, 3),
+    :draft(by: :ann, host: 1),
+    :draft(by: :bo, host: 2),
+    approval(by: :bo, age: 1, gives_revision: true),
+    :correct(by: :bo, age: 0, host: 3),
+    :put_list(by: :bo, size: 1),
+    :draft(by: :ann, host: 2),
+    :correct(by: :bo, age: 0, host: 3),
+    :correct(by: :ann, age: 0, host: none),
+    approval(by: :bo, gives_revision: true),
+    approval(by: :bo, accepts: 1),
+    approval(by: :bo, accepts: 1, gives_revision: true),
+    :correct(by: :ann, age: 0, host: 3),
   ])
 }
 
 test "the model agrees about an engineer whose account is replaced" {
   compare_with_model([
-    :put_list(:ann, 1),
-    :draft(:ann, 1),
-    :approve(:bo, 0, 0, false, false),
-    :draft(:ann, 2),
-    :draft(:bo, 3),
-    :replace_account(:ann),
-    :approve(:ann, 1, 0, false, false),
-    :correct(:ann, 1, 3),
+    :put_list(by: :ann, size: 1),
+    :draft(by: :ann, host: 1),
+    approval(by: :bo),
+    :draft(by: :ann, host: 2),
+    :draft(by: :bo, host: 3),
+    :replace_account(of: :ann),
+    approval(by: :ann, age: 1),
+    :correct(by: :ann, age: 1, host: 3),
     :crash,
-    :approve(:ann, 0, 0, false, false),
+    approval(by: :ann),
   ])
-}
-
-fn model_rp(host: Host?) -> Text { host.map(number => "10.0.0.{number}") else "none" }
-
-fn model_changes(old_rp: Str, new_rp: Str) -> List<Text> {
-  var changes: List<Text> = [if new_rp == "none" { set_hash_mask(30) } else { add(new_rp, 1) }]
-  if old_rp != "none" { changes.insert(0, remove(old_rp)) }
-
-  changes
-}
-
-fn compare_with_model(actions: [Action]) {
-  with_server(() => {
-    (ann, bo) = two_engineers()
-    var clients = [ann, bo], names: List<Text> = ["ann", "bo"]
-    var proposals = List<ModelProposal>(), rp: Text = "none", list = ModelList {}
-    var files = Map<Text, Text>()
-    for action in actions {
-      match action {
-        :draft(author, host) => {
-          new_rp = model_rp(host)
-          path = draft(clients[Int(author)], model_changes(rp, new_rp))
-          proposals.push(ModelProposal {
-            author: names[Int(author)],
-            old_rp: rp,
-            new_rp,
-            path,
-            list,
-          })
-        }
-        :correct(engineer, age, host) => if not proposals.is_empty() {
-          at = proposals.size - 1 - Int(age) % proposals.size
-          edit chosen = proposals[at]
-          changes = model_changes(chosen.old_rp, model_rp(host))
-          reply = correct(clients[Int(engineer)], chosen.path, changes)
-          if chosen.status == "approved" {
-            expect is_refused(reply, 409, "already_approved")
-          } else if chosen.author != names[Int(engineer)] {
-            expect is_refused(reply, 403, "not_author")
-          } else if chosen.status == "stale" {
-            expect is_refused(reply, 409, "stale")
-          } else {
-            chosen.new_rp = model_rp(host)
-            chosen.revision += 1
-            expect reply.status() == 200 and reply.int_at("id") == at + 1
-            expect reply.int_at("revision") == chosen.revision
-          }
-        }
-        :approve(
-          approver, age, accepts, gives_revision, gives_version,
-        ) => if not proposals.is_empty() {
-          at = proposals.size - 1 - Int(age) % proposals.size
-          chosen = proposals[at]
-          terms = giving(
-            revision: if gives_revision { chosen.revision } else { none },
-            services_version: if gives_version { list.version } else { none },
-            accept_outage: model_services[..accepts],
-          )
-          reply = approve(clients[Int(approver)], chosen.path, terms)
-          if chosen.status == "approved" {
-            expect is_refused(reply, 409, "already_approved")
-          } else if chosen.author == names[Int(approver)] {
-            expect is_refused(reply, 403, "own_proposal")
-          } else if chosen.status == "stale" {
-            expect is_refused(reply, 409, "stale")
-          } else if chosen.has_later_list and not gives_version {
-            expect is_refused(reply, 409, "services_changed")
-          } else if accepts < chosen.services_lost() {
-            expect is_outage(reply, model_services[accepts])
-          } else if chosen.revision > 1 and not gives_revision {
-            expect is_refused(reply, 409, "proposal_changed")
-          } else {
-            expect reply.status() == 200
-            rp = chosen.new_rp
-            for edit other in proposals {
-              if other.status == "open" { other.status = "stale" }
-            }
-
-            proposals[at].status = "approved"
-          }
-        }
-        :put_list(author, size) => {
-          listed = model_services[..size].reversed().map(name => service(name, ["239.0.0.1"]))
-          expect put_services(clients[Int(author)], list.version, listed).status() == 200
-          list = ModelList { version: list.version + 1, author: names[Int(author)], size }
-          for edit proposal in proposals {
-            if proposal.status != "approved" { proposal.list = list }
-            proposal.has_later_list = true
-          }
-        }
-        :replace_account(engineer) => {
-          admin = signed_in("admin")
-          edit name = names[Int(engineer)]
-          expect disable(admin, name).status() == 204
-          for edit proposal in proposals {
-            if proposal.author == name and proposal.status != "approved" {
-              proposal.status = "stale"
-            }
-          }
-
-          name.add("2")
-          clients[Int(engineer)] = add_engineer(admin, name)
-        }
-        :crash => {
-          kill()
-          start([])
-        }
-      }
-
-      current = clients[0].get("/candidates")
-      expect current.int_at("version") == proposals.count(each_one => each_one.status == "approved")
-      expect rp == "none" or current.text_at("candidate_set.candidates.0.address") == rp
-      expect_shown(clients[1], proposals, edit files)
-    }
-  })
 }
