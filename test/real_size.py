@@ -88,54 +88,19 @@ def add(address, priority, ranges):
     return {"action": "add", "address": address, "priority": priority, "ranges": ranges}
 
 
-def start_again(ann, bo):
+def set_hash_mask(length):
+    return {"action": "set_hash_mask", "length": length}
+
+
+def deploy(ann, bo, changes):
+    """Drafts and approves the changes, and returns the set's new version."""
+    return call(bo, draft(ann, changes) + "/approve", {})["version"]
+
+
+def clear_candidates(ann, bo):
     candidates = call(ann, "/candidates")["candidate_set"]["candidates"]
     removals = [{"action": "remove", "address": each["address"]} for each in candidates]
-    call(bo, draft(ann, removals + [{"action": "set_hash_mask", "length": 30}]) + "/approve", {})
-
-
-def two_tied_over_every_group(ann, bo):
-    both = [add("10.0.0.1", 1, ["224.0.0.0/4"]), add("10.0.0.2", 2, ["224.0.0.0/4"])]
-    call(bo, draft(ann, both) + "/approve", {})
-    tie = draft(ann, [{"action": "update", "address": "10.0.0.2", "priority": 1}])
-    assert check_download(bo, tie, "239.255.192.0/18") > 0
-    assert len(call(bo, tie + "/preview?limit=10000")["moves"]) == 10_000
-
-    # The proposal goes stale with nearly all of the file still to come.
-    assert read_whole_download(bo, tie, once_begun=lambda: start_again(ann, bo)) > 10_000_000
-    try:
-        send(bo, tie + "/moves.csv")
-        raise AssertionError("a stale proposal was downloaded")
-    except urllib.error.HTTPError as refusal:
-        assert refusal.code == 409 and json.load(refusal)["code"] == "stale"
-
-
-def long_search_that_finds_nothing(ann, bo):
-    """10.0.0.1 always hashes as 138.0.0.1 does, and loses the tie, so adding it moves nothing."""
-    tied = [add(f"138.0.0.{n}", 1, ["239.0.0.0/8"]) for n in range(99)]
-    call(bo, draft(ann, tied + [{"action": "set_hash_mask", "length": 32}]) + "/approve", {})
-    assert read_whole_download(bo, draft(ann, [add("10.0.0.1", 1, ["239.0.0.0/8"])])) == 0
-    start_again(ann, bo)
-
-
-def largest_set(ann, bo):
-    """Has 100 candidates with 100 ranges each. Half of the ranges crowd into one /22."""
-    rng = random.Random(1)
-
-    def ranges():
-        crowded = [(0xEFC8C800 + rng.randrange(1 << 10), rng.randint(28, 32)) for _ in range(50)]
-        spread = [(0xE0000000 + rng.randrange(1 << 28), rng.randint(16, 32)) for _ in range(50)]
-        return [str(ip_network(each, strict=False)) for each in crowded + spread]
-
-    addresses = [f"{rng.choice([10, 138, 192])}.168.100.{100 + n}" for n in range(100)]
-    additions = [add(address, rng.randrange(3), ranges()) for address in addresses]
-    call(bo, draft(ann, additions) + "/approve", {})
-
-    changes = [{"action": "update", "address": each, "ranges": ranges()} for each in addresses]
-    proposal = draft(ann, changes + [{"action": "set_hash_mask", "length": 32}])
-    assert check_download(bo, proposal, "239.200.200.0/22") > 0
-    assert read_whole_download(bo, proposal) > 0
-    assert call(bo, proposal + "/approve", {}) == {"version": 6}
+    deploy(ann, bo, removals + [set_hash_mask(30)])
 
 
 def read_in_time(token, path, body=None, method=None):
@@ -197,6 +162,53 @@ def check_impact(token, proposal, services, moves):
     return len(rows)
 
 
+# Each scene begins with no candidates, a 30-bit hash mask and no services, so any of them can run
+# alone or in another order.
+
+
+def two_tied_over_every_group(ann, bo):
+    both = [add("10.0.0.1", 1, ["224.0.0.0/4"]), add("10.0.0.2", 2, ["224.0.0.0/4"])]
+    deploy(ann, bo, both)
+    tie = draft(ann, [{"action": "update", "address": "10.0.0.2", "priority": 1}])
+    assert check_download(bo, tie, "239.255.192.0/18") > 0
+    assert len(call(bo, tie + "/preview?limit=10000")["moves"]) == 10_000
+
+    # The proposal goes stale with nearly all of the file still to come.
+    assert read_whole_download(bo, tie, once_begun=lambda: clear_candidates(ann, bo)) > 10_000_000
+    try:
+        send(bo, tie + "/moves.csv")
+        raise AssertionError("a stale proposal was downloaded")
+    except urllib.error.HTTPError as refusal:
+        assert refusal.code == 409 and json.load(refusal)["code"] == "stale"
+
+
+def long_search_that_finds_nothing(ann, bo):
+    """10.0.0.1 always hashes as 138.0.0.1 does, and loses the tie, so adding it moves nothing."""
+    tied = [add(f"138.0.0.{n}", 1, ["239.0.0.0/8"]) for n in range(99)]
+    deploy(ann, bo, tied + [set_hash_mask(32)])
+    assert read_whole_download(bo, draft(ann, [add("10.0.0.1", 1, ["239.0.0.0/8"])])) == 0
+
+
+def largest_set(ann, bo):
+    """Has 100 candidates with 100 ranges each. Half of the ranges crowd into one /22."""
+    rng = random.Random(1)
+
+    def ranges():
+        crowded = [(0xEFC8C800 + rng.randrange(1 << 10), rng.randint(28, 32)) for _ in range(50)]
+        spread = [(0xE0000000 + rng.randrange(1 << 28), rng.randint(16, 32)) for _ in range(50)]
+        return [str(ip_network(each, strict=False)) for each in crowded + spread]
+
+    addresses = [f"{rng.choice([10, 138, 192])}.168.100.{100 + n}" for n in range(100)]
+    additions = [add(address, rng.randrange(3), ranges()) for address in addresses]
+    version = deploy(ann, bo, additions)
+
+    changes = [{"action": "update", "address": each, "ranges": ranges()} for each in addresses]
+    proposal = draft(ann, changes + [set_hash_mask(32)])
+    assert check_download(bo, proposal, "239.200.200.0/22") > 0
+    assert read_whole_download(bo, proposal) > 0
+    assert call(bo, proposal + "/approve", {}) == {"version": version + 1}
+
+
 def largest_impacts(ann, bo):
     """Replaces 100 tied candidates with 100 others. Each has all of a /14, and 99 of its groups."""
     rng, used, start = random.Random(2), "224.0.0.0/14", ip_address("224.0.0.0")
@@ -210,9 +222,7 @@ def largest_impacts(ann, bo):
     def removals(network):
         return [{"action": "remove", "address": f"{network}.{n}.{n}.{n}"} for n in range(100, 200)]
 
-    start_again(ann, bo)
-    hash_each_group = {"action": "set_hash_mask", "length": 32}
-    call(bo, draft(ann, additions(100) + [hash_each_group]) + "/approve", {})
+    deploy(ann, bo, additions(100) + [set_hash_mask(32)])
     proposal = draft(ann, removals(100) + additions(192))
     moves = read_moves(bo, proposal, used)
 
@@ -252,7 +262,7 @@ def largest_correction(ann, bo):
         updated = (addresses * 3)[:250]
         return [{"action": "update", "address": each, "ranges": ranges()} for each in updated]
 
-    call(bo, draft(ann, [add(each, 1, ranges()) for each in addresses]) + "/approve", {})
+    deploy(ann, bo, [add(each, 1, ranges()) for each in addresses])
     put_services(ann, [
         {"name": f"{n}", "owner": "o", "ranges": [f"224.0.{n % 256}.{m}" for m in range(30)]}
         for n in range(1000)
@@ -278,6 +288,15 @@ def largest_correction(ann, bo):
     assert call(bo, "/candidates")["candidate_set"] == shown["after"]
 
 
+SCENES = [
+    two_tied_over_every_group,
+    long_search_that_finds_nothing,
+    largest_set,
+    largest_impacts,
+    largest_correction,
+]
+
+
 def wait_until_ready(server):
     for _ in range(600):
         assert server.poll() is None, "the server stopped"
@@ -298,11 +317,10 @@ def main():
         ann = call(None, "/login", admin)["token"]
         call(ann, "/engineers", engineer)
         bo = call(None, "/login", engineer)["token"]
-        two_tied_over_every_group(ann, bo)
-        long_search_that_finds_nothing(ann, bo)
-        largest_set(ann, bo)
-        largest_impacts(ann, bo)
-        largest_correction(ann, bo)
+        for scene in SCENES:
+            put_services(ann, [])
+            clear_candidates(ann, bo)
+            scene(ann, bo)
     finally:
         server.terminate()
         server.wait()
