@@ -12,10 +12,8 @@ pub const header: Str = "service,owner,first_group,last_group,old_rp,new_rp\r\n"
 pub fn rows(lines: [Line]) -> Text {
   var sheet = csv.Writer.for_programs(',')
   for line in lines {
-    sheet.write_cell(line.name)
-    sheet.write_cell(line.owner)
-    for cell in move_sheet.move_cells(line.move) { sheet.write_cell(cell) }
-    sheet.end_row()
+    [first, last, old_rp, new_rp] = move_sheet.move_cells(line.move)
+    sheet.write_row([copy line.name, copy line.owner, first, last, old_rp, new_rp])
   }
 
   sheet.take_text()

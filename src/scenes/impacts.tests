@@ -41,6 +41,16 @@ test "an impact's file quotes names, and has just its header if nothing in use m
   })
 }
 
+// The CSV writer would quote this name if its row were written a cell at a time.
+test "an impact's file has no quotes where none are needed" {
+  with_server(() => {
+    admin = signed_in("admin")
+    expect put_services(admin, 0, [service(`\.`, ["239.0.0.1"])]).status() == 200
+    _ = draft(admin, [add("10.0.0.1", 10)])
+    expect_impact_file(admin, 1, [`\.,NOC,239.0.0.1,239.0.0.1,none,10.0.0.1`])
+  })
+}
+
 // ## Which list it goes by
 
 test "a proposal has no impact to show while its list of services is empty" {
