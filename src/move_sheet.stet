@@ -49,7 +49,8 @@ pub fn rows(found: [Move]) -> Text {
   sheet.take_text()
 }
 
-pub fn move_cells(move: Move) -> [Text; 4] {
+// It's inline because a call for each row slows a long download.
+pub inline fn move_cells(move: Move) -> [Text; 4] {
   (first, last) = (Address { bits: move.first }, Address { bits: move.last })
   [cell(first), cell(last), cell(move.old_rp), cell(move.new_rp)]
 }
